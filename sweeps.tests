@@ -24,3 +24,59 @@ test "a sweep has to fit in 64 bits" {
   expect pool.add("C", keeping(-1, balance: Int.max_value())) fails :sweep_too_large("C")
   expect pool.add("C", keeping(Int.max_value(), balance: -1)) fails :sweep_too_large("C")
 }
+
+fn pay(from: AccountId, to: AccountId, amount: Int) -> Instruction {
+  Instruction { from, to, amount }
+}
+
+test "a zero-balance account is emptied or covered" {
+  var pool = empty_pool(1_000)
+  pool.add("A", zeroed(250))
+  pool.add("B", zeroed(-75))
+  plan = pool.sweep()
+  expect plan.instructions == [pay("A", "HQ", 250), pay("HQ", "B", 75)]
+  expect plan.balances["A"] == 0 and plan.balances["B"] == 0 and plan.balances["HQ"] == 1_175
+}
+
+test "a threshold account moves only its excess or its shortfall" {
+  var pool = empty_pool()
+  pool.add("A", keeping(500, balance: 501))
+  pool.add("B", keeping(500, balance: -20))
+  plan = pool.sweep()
+  expect plan.instructions == [pay("A", "HQ", 1), pay("HQ", "B", 520)]
+  expect plan.balances["A"] == 500 and plan.balances["B"] == 500 and plan.balances["HQ"] == -519
+}
+
+test "an account that's at its target gets no instruction" {
+  var pool = empty_pool(7)
+  pool.add("A", zeroed(0))
+  pool.add("B", keeping(500, balance: 500))
+  expect pool.sweep().instructions.is_empty()
+}
+
+test "a pool with no participants has just the header's balance" {
+  plan = empty_pool(-7).sweep()
+  expect plan.instructions.is_empty() and plan.balances.size == 1 and plan.balances["HQ"] == -7
+}
+
+test "the header collects before it funds, each in the order that the accounts were added" {
+  var pool = empty_pool()
+  pool.add("D", zeroed(-1))
+  pool.add("C", zeroed(2))
+  pool.add("B", zeroed(-3))
+  pool.add("A", zeroed(4))
+  expect pool.sweep().instructions
+    == [pay("C", "HQ", 2), pay("A", "HQ", 4), pay("HQ", "D", 1), pay("HQ", "B", 3)]
+}
+
+test "only the header's final balance has to fit in 64 bits" {
+  var pool = empty_pool(Int.max_value())
+  pool.add("A", zeroed(1))
+  expect pool.sweep() fails :header_out_of_range
+  pool.add("B", zeroed(-1))
+  expect pool.sweep().balances["HQ"] == Int.max_value()
+
+  var drained = empty_pool(Int.min_value())
+  drained.add("A", zeroed(-1))
+  expect drained.sweep() fails :header_out_of_range
+}
