@@ -22,6 +22,7 @@ pub data Participant { entity: Entity, balance: Int, rule: Rule }
 pub type Pool {
   pub readonly header: Header,
   pub readonly participants: Map<AccountId, Participant>,
+  pub readonly blocked_pairs: Set<(Entity, Entity)>,
 }
   claim not @participants.has(@header.id)
   claim every _, participant in @participants { participant.sweep_fits() }
@@ -39,8 +40,9 @@ BadAccount is Shown {
 
 pub fn Pool.new(take header: Header) -> Pool {
   claim result.header == old header and result.participants.is_empty()
+  claim result.blocked_pairs.is_empty()
 
-  Pool { header, participants: Map() }
+  Pool { header, participants: Map(), blocked_pairs: Set() }
 }
 
 // Adds a participant. A second balance for one account is refused, since either could be wrong.
@@ -58,8 +60,32 @@ pub fn Pool.add(edit self, id: AccountId, participant: Participant) fails BadAcc
   @participants[id] = participant
 }
 
+// Bars sweeps between two legal entities, in both directions.
+pub fn Pool.block(edit self, first: Entity, second: Entity) {
+  claim every pair: (Entity, Entity) {
+    @blocked_pairs.has(pair) == (pair == (first, second) or (old @blocked_pairs).has(pair))
+  }
+
+  claim identical(self, Pool { ..old self, blocked_pairs: @blocked_pairs })
+
+  @blocked_pairs.add((first, second))
+}
+
 // The amount is always above zero, and one end is always the header.
 pub data Instruction { from: AccountId, to: AccountId, amount: Int }
+
+pub type Reason = blocked_pair
+
+Reason is Shown {
+  fn text(self) -> Text {
+    match self {
+      :blocked_pair => "the two entities are a blocked pair"
+    }
+  }
+}
+
+// A sweep that a participant's rule called for, and that must not be paid.
+pub data HeldBack { instruction: Instruction, reason: Reason }
 
 pub data Plan {
   // Those that pay the header come first, so that it has the cash before it funds anyone.
@@ -67,6 +93,9 @@ pub data Plan {
 
   // What the instructions leave in every account, including the header.
   balances: Map<AccountId, Int>,
+
+  // By participant.
+  held_back: Map<AccountId, HeldBack>,
 }
 
 pub type Refusal = header_out_of_range
@@ -84,9 +113,13 @@ pub fn Pool.sweep(self) -> Plan fails Refusal {
   claim if succeeds { conserves_total(self, result) }
   claim if succeeds { reaches_targets(self, result) }
   claim if succeeds { instructions_leave_balances(self, result) }
+  claim if succeeds { each_instruction_joins_the_header(self, result) }
+  claim if succeeds { joins_no_blocked_pair(self, result) }
+  claim if succeeds { explains_held_sweeps(self, result) }
 
   var collections = List<Instruction>(), fundings = List<Instruction>()
   var balances = Map<AccountId, Int>(), header_balance = i128(@header.balance)
+  var held_back = Map<AccountId, HeldBack>()
   for id, participant in @participants {
     invariant every key: AccountId {
       balances.has(key) == (@participants.has(key) and not _rest.has(key))
@@ -103,21 +136,36 @@ pub fn Pool.sweep(self) -> Plan fails Refusal {
         == each.balance + net_inflow(collections, key) + net_inflow(fundings, key)
     }
 
+    balances[id] = participant.balance
     excess = Int(participant.excess())
-    if excess > 0 {
-      collections.push(Instruction { from: id, to: @header.id, amount: excess })
+    if excess == 0 { continue }
+
+    instruction = if excess > 0 {
+      Instruction { from: id, to: @header.id, amount: excess }
+    } else {
+      Instruction { from: @header.id, to: id, amount: -excess }
     }
 
-    if excess < 0 {
-      fundings.push(Instruction { from: @header.id, to: id, amount: -excess })
+    if @reason_to_hold(participant) is some(reason) {
+      held_back[id] = HeldBack { instruction, reason }
+      continue
     }
 
-    balances[id] = participant.balance - excess
+    if excess > 0 { collections.push(instruction) } else { fundings.push(instruction) }
+    balances[id] -= excess
     header_balance += excess
   }
 
   balances[@header.id] = Int.of(header_balance) else fail :header_out_of_range
-  Plan { instructions: collections + fundings, balances }
+  Plan { instructions: collections + fundings, balances, held_back }
+}
+
+fn Pool.reason_to_hold(self, participant: Participant) -> Reason? {
+  if @is_blocked(participant.entity, @header.entity) { :blocked_pair } else { none }
+}
+
+fn Pool.is_blocked(self, first: Entity, second: Entity) -> Bool {
+  @blocked_pairs.has((first, second)) or @blocked_pairs.has((second, first))
 }
 
 fn Rule.target(self) -> Int {
@@ -142,7 +190,7 @@ pub spec fn conserves_total(pool: Pool, plan: Plan) -> Bool {
 
 pub spec fn reaches_targets(pool: Pool, plan: Plan) -> Bool {
   every id, participant in pool.participants {
-    plan.balances.get(id) == wanted_balance(participant)
+    plan.held_back.has(id) or plan.balances.get(id) == wanted_balance(participant)
   }
 }
 
@@ -158,13 +206,55 @@ pub spec fn instructions_leave_balances(pool: Pool, plan: Plan) -> Bool {
     }
 }
 
+pub spec fn each_instruction_joins_the_header(pool: Pool, plan: Plan) -> Bool {
+  every each in plan.instructions {
+    each.amount > 0
+      and ((each.to == pool.header.id and pool.participants.has(each.from))
+        or (each.from == pool.header.id and pool.participants.has(each.to)))
+  }
+}
+
+pub spec fn joins_no_blocked_pair(pool: Pool, plan: Plan) -> Bool {
+  every each in plan.instructions {
+    entity_of(pool, each.from) is some(payer)
+      and entity_of(pool, each.to) is some(payee)
+      and not is_listed(pool, payer, payee)
+  }
+}
+
+// Each sweep that's held back is the one that its rule called for, has a true reason, and leaves
+// the participant's balance as it was.
+pub spec fn explains_held_sweeps(pool: Pool, plan: Plan) -> Bool {
+  every id, held in plan.held_back {
+    pool.participants.get(id) is some(participant)
+      and plan.balances.get(id) == participant.balance
+      and held.instruction.amount > 0
+      and participant.balance + inflow(held.instruction, id) == wanted_balance(participant)
+      and inflow(held.instruction, pool.header.id) == -inflow(held.instruction, id)
+      and match held.reason {
+        :blocked_pair => is_listed(pool, participant.entity, pool.header.entity)
+      }
+  }
+}
+
+pub spec fn entity_of(pool: Pool, id: AccountId) -> Entity? {
+  if id == pool.header.id { pool.header.entity } else { pool.participants.get(id)?.entity }
+}
+
+pub spec fn is_listed(pool: Pool, first: Entity, second: Entity) -> Bool {
+  pool.blocked_pairs.has((first, second)) or pool.blocked_pairs.has((second, first))
+}
+
 pub spec fn wanted_balance(participant: Participant) -> Int {
   if participant.rule is :threshold(target) { target } else { 0 }
 }
 
 pub spec fn net_inflow(instructions: [Instruction], id: AccountId) -> Int {
-  instructions.sum(
-    each => (if each.to == id { each.amount } else { 0 })
-      - (if each.from == id { each.amount } else { 0 })
-  )
+  instructions.sum(each => inflow(each, id))
+}
+
+pub spec fn inflow(instruction: Instruction, id: AccountId) -> Int {
+  received = if instruction.to == id { instruction.amount } else { 0 }
+  paid = if instruction.from == id { instruction.amount } else { 0 }
+  received - paid
 }

@@ -80,3 +80,42 @@ test "only the header's final balance has to fit in 64 bits" {
   drained.add("A", zeroed(-1))
   expect drained.sweep() fails :header_out_of_range
 }
+
+test "a blocked pair holds back sweeps both ways, in whichever order it was listed" {
+  var pool = empty_pool()
+  pool.add("A", zeroed(100, "Fenced"))
+  pool.add("B", keeping(50, balance: 20, entity: "Fenced"))
+  pool.add("C", zeroed(5))
+  if each(true, false) { pool.block("Parent", "Fenced") } else { pool.block("Fenced", "Parent") }
+
+  plan = pool.sweep()
+  expect plan.instructions == [pay("C", "HQ", 5)]
+  expect plan.held_back.keys() == ["A", "B"]
+  expect plan.held_back["A"] == HeldBack { instruction: pay("A", "HQ", 100), reason: :blocked_pair }
+  expect plan.held_back["B"] == HeldBack { instruction: pay("HQ", "B", 30), reason: :blocked_pair }
+  expect plan.balances["A"] == 100 and plan.balances["B"] == 20 and plan.balances["HQ"] == 5
+}
+
+test "a blocked account with nothing to sweep isn't listed" {
+  var pool = empty_pool()
+  pool.add("A", keeping(50, balance: 50))
+  pool.block("Parent", "Sub")
+  expect pool.sweep().held_back.is_empty()
+}
+
+test "a pair that doesn't include the header's entity holds nothing back" {
+  var pool = empty_pool()
+  pool.add("A", zeroed(100, "East"))
+  pool.add("B", zeroed(-100, "West"))
+  pool.block("East", "West")
+  pool.block("Parent", "Elsewhere")
+  expect pool.sweep().instructions == [pay("A", "HQ", 100), pay("HQ", "B", 100)]
+}
+
+test "an entity that's paired with itself can't sweep between its own accounts" {
+  var pool = empty_pool()
+  pool.add("A", zeroed(100, "Parent"))
+  expect pool.sweep().instructions == [pay("A", "HQ", 100)]
+  pool.block("Parent", "Parent")
+  expect pool.sweep().held_back.keys() == ["A"]
+}
