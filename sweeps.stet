@@ -74,12 +74,13 @@ pub fn Pool.block(edit self, first: Entity, second: Entity) {
 // The amount is always above zero, and one end is always the header.
 pub data Instruction { from: AccountId, to: AccountId, amount: Int }
 
-pub type Reason = blocked_pair
+pub type Reason = blocked_pair | target_below_zero
 
 Reason is Shown {
   fn text(self) -> Text {
     match self {
       :blocked_pair => "the two entities are a blocked pair"
+      :target_below_zero => "the participant's target is below zero"
     }
   }
 }
@@ -98,11 +99,13 @@ pub data Plan {
   held_back: Map<AccountId, HeldBack>,
 }
 
-pub type Refusal = header_out_of_range
+// `overdrawn` names each participant that starts negative and that no permitted sweep would cover.
+pub type Refusal = overdrawn(List<AccountId>) | header_out_of_range
 
 Refusal is Shown {
   fn text(self) -> Text {
     match self {
+      :overdrawn(ids) => "no permitted sweep covers these overdrawn accounts: {ids}"
       :header_out_of_range => "the header's balance after the sweeps doesn't fit in 64 bits"
     }
   }
@@ -116,6 +119,8 @@ pub fn Pool.sweep(self) -> Plan fails Refusal {
   claim if succeeds { each_instruction_joins_the_header(self, result) }
   claim if succeeds { joins_no_blocked_pair(self, result) }
   claim if succeeds { explains_held_sweeps(self, result) }
+  claim if succeeds { leaves_no_participant_negative(self, result) }
+  claim succeeds == can_be_swept(self)
 
   var collections = List<Instruction>(), fundings = List<Instruction>()
   var balances = Map<AccountId, Int>(), header_balance = i128(@header.balance)
@@ -134,6 +139,24 @@ pub fn Pool.sweep(self) -> Plan fails Refusal {
     invariant every key, each in @participants {
       (balances.get(key) else each.balance)
         == each.balance + net_inflow(collections, key) + net_inflow(fundings, key)
+    }
+
+    invariant every key, balance in balances {
+      @participants.get(key) is some(each) and balance == due_balance(self, each)
+    }
+
+    invariant header_balance
+        + _rest.entry_list().sum(entry => entry.value.balance - due_balance(self, entry.value))
+      == @header.balance + @participants.entry_list()
+        .sum(entry => entry.value.balance - due_balance(self, entry.value))
+
+    invariant every key, held in held_back { is_explained(self, key, held) }
+    invariant every key, _ in held_back {
+      balances.has(key) and balances.get(key) == @participants.get(key)?.balance
+    }
+
+    invariant every key, each in @participants {
+      _rest.has(key) or held_back.has(key) or balances.get(key) == wanted_balance(each)
     }
 
     balances[id] = participant.balance
@@ -156,12 +179,17 @@ pub fn Pool.sweep(self) -> Plan fails Refusal {
     header_balance += excess
   }
 
+  overdrawn = balances.filter_map((id, balance) => if balance < 0 { id } else { none })
+  if not overdrawn.is_empty() { fail :overdrawn(overdrawn) }
+
   balances[@header.id] = Int.of(header_balance) else fail :header_out_of_range
   Plan { instructions: collections + fundings, balances, held_back }
 }
 
 fn Pool.reason_to_hold(self, participant: Participant) -> Reason? {
-  if @is_blocked(participant.entity, @header.entity) { :blocked_pair } else { none }
+  if @is_blocked(participant.entity, @header.entity) { return :blocked_pair }
+  if participant.rule.target() < 0 { return :target_below_zero }
+  none
 }
 
 fn Pool.is_blocked(self, first: Entity, second: Entity) -> Bool {
@@ -222,19 +250,44 @@ pub spec fn joins_no_blocked_pair(pool: Pool, plan: Plan) -> Bool {
   }
 }
 
-// Each sweep that's held back is the one that its rule called for, has a true reason, and leaves
-// the participant's balance as it was.
+// Each sweep that's held back has a true explanation, and leaves the participant's balance as it
+// was.
 pub spec fn explains_held_sweeps(pool: Pool, plan: Plan) -> Bool {
   every id, held in plan.held_back {
-    pool.participants.get(id) is some(participant)
-      and plan.balances.get(id) == participant.balance
-      and held.instruction.amount > 0
-      and participant.balance + inflow(held.instruction, id) == wanted_balance(participant)
-      and inflow(held.instruction, pool.header.id) == -inflow(held.instruction, id)
-      and match held.reason {
-        :blocked_pair => is_listed(pool, participant.entity, pool.header.entity)
-      }
+    is_explained(pool, id, held) and plan.balances.get(id) == pool.participants.get(id)?.balance
   }
+}
+
+// The sweep is the one that the participant's rule called for, and its reason is true.
+pub spec fn is_explained(pool: Pool, id: AccountId, held: HeldBack) -> Bool {
+  participant = pool.participants.get(id) else return false
+  held.instruction.amount > 0
+    and participant.balance + inflow(held.instruction, id) == wanted_balance(participant)
+    and inflow(held.instruction, pool.header.id) == -inflow(held.instruction, id)
+    and match held.reason {
+      :blocked_pair => is_listed(pool, participant.entity, pool.header.entity)
+      :target_below_zero => wanted_balance(participant) < 0
+    }
+}
+
+pub spec fn leaves_no_participant_negative(pool: Pool, plan: Plan) -> Bool {
+  every id, _ in pool.participants { plan.balances.get(id) is some(balance) and balance >= 0 }
+}
+
+// A pool is only refused if a participant would end negative, or the header's balance wouldn't fit.
+pub spec fn can_be_swept(pool: Pool) -> Bool {
+  (every _, participant in pool.participants { due_balance(pool, participant) >= 0 })
+    and Int.min_value()
+      <= pool.header.balance + pool.participants.entry_list()
+        .sum(entry => entry.value.balance - due_balance(pool, entry.value))
+      <= Int.max_value()
+}
+
+// What a participant should end with: its target, unless its sweep has to be held back.
+pub spec fn due_balance(pool: Pool, participant: Participant) -> Int {
+  is_held =
+    is_listed(pool, participant.entity, pool.header.entity) or wanted_balance(participant) < 0
+  if is_held { participant.balance } else { wanted_balance(participant) }
 }
 
 pub spec fn entity_of(pool: Pool, id: AccountId) -> Entity? {

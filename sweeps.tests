@@ -119,3 +119,30 @@ test "an entity that's paired with itself can't sweep between its own accounts" 
   pool.block("Parent", "Parent")
   expect pool.sweep().held_back.keys() == ["A"]
 }
+
+test "a sweep to a target below zero is held back whole" {
+  var pool = empty_pool()
+  pool.add("A", keeping(-1, balance: 100))
+  plan = pool.sweep()
+  expect plan.instructions.is_empty() and plan.balances["A"] == 100
+  expect plan.held_back["A"]
+    == HeldBack { instruction: pay("A", "HQ", 101), reason: :target_below_zero }
+}
+
+test "a sweep with both faults is listed as blocked" {
+  var pool = empty_pool()
+  pool.add("A", keeping(-1, balance: 100))
+  pool.block("Parent", "Sub")
+  expect pool.sweep().held_back["A"].reason == :blocked_pair
+}
+
+test "a pool is refused if an overdraft can't be covered, and each such account is named" {
+  var pool = empty_pool(1_000)
+  pool.add("blocked", zeroed(-1, "Fenced"))
+  pool.add("covered", zeroed(-1))
+  pool.add("under target", keeping(-50, balance: -80))
+  pool.add("at target", keeping(-50, balance: -50))
+  pool.add("over target", keeping(-50, balance: -20))
+  pool.block("Parent", "Fenced")
+  expect pool.sweep() fails :overdrawn(["blocked", "under target", "at target", "over target"])
+}
