@@ -111,16 +111,42 @@ Refusal is Shown {
   }
 }
 
-// Works out the evening's sweeps.
+// Which of the two defaults to lift.
+pub data OptOut { allow_negative: Bool = false, allow_blocked_pairs: Bool = false }
+
+// Works out the evening's sweeps, with both defaults in force.
 pub fn Pool.sweep(self) -> Plan fails Refusal {
   claim if succeeds { conserves_total(self, result) }
+  claim if succeeds { leaves_no_participant_negative(self, result) }
+  claim if succeeds { joins_no_blocked_pair(self, result) }
+  claim if succeeds { follows_the_rules(self, OptOut {}, result) }
+  claim succeeds == can_be_swept(self, OptOut {})
+
+  @build_plan(OptOut {})
+}
+
+// Like `sweep`, but without the defaults that the opt-out lifts.
+pub restricted fn Pool.sweep_with_opt_out(self, opt_out: OptOut) -> Plan fails Refusal {
+  weakens "A participant may end negative, or money may move between a blocked pair of entities."
+
+  claim if succeeds { conserves_total(self, result) }
+  claim if succeeds and not opt_out.allow_negative { leaves_no_participant_negative(self, result) }
+  claim if succeeds and not opt_out.allow_blocked_pairs { joins_no_blocked_pair(self, result) }
+  claim if succeeds { follows_the_rules(self, opt_out, result) }
+  claim succeeds == can_be_swept(self, opt_out)
+
+  @build_plan(opt_out)
+}
+
+fn Pool.build_plan(self, opt_out: OptOut) -> Plan fails Refusal {
+  claim if succeeds { conserves_total(self, result) }
+  claim if succeeds and not opt_out.allow_negative { leaves_no_participant_negative(self, result) }
+  claim if succeeds and not opt_out.allow_blocked_pairs { joins_no_blocked_pair(self, result) }
   claim if succeeds { reaches_targets(self, result) }
   claim if succeeds { instructions_leave_balances(self, result) }
   claim if succeeds { each_instruction_joins_the_header(self, result) }
-  claim if succeeds { joins_no_blocked_pair(self, result) }
-  claim if succeeds { explains_held_sweeps(self, result) }
-  claim if succeeds { leaves_no_participant_negative(self, result) }
-  claim succeeds == can_be_swept(self)
+  claim if succeeds { explains_held_sweeps(self, opt_out, result) }
+  claim succeeds == can_be_swept(self, opt_out)
 
   var collections = List<Instruction>(), fundings = List<Instruction>()
   var balances = Map<AccountId, Int>(), header_balance = i128(@header.balance)
@@ -142,15 +168,15 @@ pub fn Pool.sweep(self) -> Plan fails Refusal {
     }
 
     invariant every key, balance in balances {
-      @participants.get(key) is some(each) and balance == due_balance(self, each)
+      @participants.get(key) is some(each) and balance == due_balance(self, opt_out, each)
     }
 
-    invariant header_balance
-        + _rest.entry_list().sum(entry => entry.value.balance - due_balance(self, entry.value))
+    invariant header_balance + _rest.entry_list()
+        .sum(entry => entry.value.balance - due_balance(self, opt_out, entry.value))
       == @header.balance + @participants.entry_list()
-        .sum(entry => entry.value.balance - due_balance(self, entry.value))
+        .sum(entry => entry.value.balance - due_balance(self, opt_out, entry.value))
 
-    invariant every key, held in held_back { is_explained(self, key, held) }
+    invariant every key, held in held_back { is_explained(self, opt_out, key, held) }
     invariant every key, _ in held_back {
       balances.has(key) and balances.get(key) == @participants.get(key)?.balance
     }
@@ -169,7 +195,7 @@ pub fn Pool.sweep(self) -> Plan fails Refusal {
       Instruction { from: @header.id, to: id, amount: -excess }
     }
 
-    if @reason_to_hold(participant) is some(reason) {
+    if @reason_to_hold(participant, opt_out) is some(reason) {
       held_back[id] = HeldBack { instruction, reason }
       continue
     }
@@ -179,16 +205,21 @@ pub fn Pool.sweep(self) -> Plan fails Refusal {
     header_balance += excess
   }
 
-  overdrawn = balances.filter_map((id, balance) => if balance < 0 { id } else { none })
-  if not overdrawn.is_empty() { fail :overdrawn(overdrawn) }
+  if not opt_out.allow_negative {
+    overdrawn = balances.filter_map((id, balance) => if balance < 0 { id } else { none })
+    if not overdrawn.is_empty() { fail :overdrawn(overdrawn) }
+  }
 
   balances[@header.id] = Int.of(header_balance) else fail :header_out_of_range
   Plan { instructions: collections + fundings, balances, held_back }
 }
 
-fn Pool.reason_to_hold(self, participant: Participant) -> Reason? {
-  if @is_blocked(participant.entity, @header.entity) { return :blocked_pair }
-  if participant.rule.target() < 0 { return :target_below_zero }
+fn Pool.reason_to_hold(self, participant: Participant, opt_out: OptOut) -> Reason? {
+  if not opt_out.allow_blocked_pairs and @is_blocked(participant.entity, @header.entity) {
+    return :blocked_pair
+  }
+
+  if not opt_out.allow_negative and participant.rule.target() < 0 { return :target_below_zero }
   none
 }
 
@@ -214,6 +245,14 @@ fn Participant.sweep_fits(self) -> Bool { @excess().abs() <= Int.max_value() }
 pub spec fn conserves_total(pool: Pool, plan: Plan) -> Bool {
   maps.sum(plan.balances, balance => balance)
     == pool.header.balance + maps.sum(pool.participants, participant => participant.balance)
+}
+
+// What holds of every plan, whatever is lifted.
+pub spec fn follows_the_rules(pool: Pool, opt_out: OptOut, plan: Plan) -> Bool {
+  reaches_targets(pool, plan)
+    and instructions_leave_balances(pool, plan)
+    and each_instruction_joins_the_header(pool, plan)
+    and explains_held_sweeps(pool, opt_out, plan)
 }
 
 pub spec fn reaches_targets(pool: Pool, plan: Plan) -> Bool {
@@ -252,21 +291,23 @@ pub spec fn joins_no_blocked_pair(pool: Pool, plan: Plan) -> Bool {
 
 // Each sweep that's held back has a true explanation, and leaves the participant's balance as it
 // was.
-pub spec fn explains_held_sweeps(pool: Pool, plan: Plan) -> Bool {
+pub spec fn explains_held_sweeps(pool: Pool, opt_out: OptOut, plan: Plan) -> Bool {
   every id, held in plan.held_back {
-    is_explained(pool, id, held) and plan.balances.get(id) == pool.participants.get(id)?.balance
+    is_explained(pool, opt_out, id, held)
+      and plan.balances.get(id) == pool.participants.get(id)?.balance
   }
 }
 
 // The sweep is the one that the participant's rule called for, and its reason is true.
-pub spec fn is_explained(pool: Pool, id: AccountId, held: HeldBack) -> Bool {
+pub spec fn is_explained(pool: Pool, opt_out: OptOut, id: AccountId, held: HeldBack) -> Bool {
   participant = pool.participants.get(id) else return false
   held.instruction.amount > 0
     and participant.balance + inflow(held.instruction, id) == wanted_balance(participant)
     and inflow(held.instruction, pool.header.id) == -inflow(held.instruction, id)
     and match held.reason {
-      :blocked_pair => is_listed(pool, participant.entity, pool.header.entity)
-      :target_below_zero => wanted_balance(participant) < 0
+      :blocked_pair =>
+        not opt_out.allow_blocked_pairs and is_listed(pool, participant.entity, pool.header.entity)
+      :target_below_zero => not opt_out.allow_negative and wanted_balance(participant) < 0
     }
 }
 
@@ -275,19 +316,21 @@ pub spec fn leaves_no_participant_negative(pool: Pool, plan: Plan) -> Bool {
 }
 
 // A pool is only refused if a participant would end negative, or the header's balance wouldn't fit.
-pub spec fn can_be_swept(pool: Pool) -> Bool {
-  (every _, participant in pool.participants { due_balance(pool, participant) >= 0 })
+pub spec fn can_be_swept(pool: Pool, opt_out: OptOut) -> Bool {
+  (opt_out.allow_negative
+      or every _, participant in pool.participants { due_balance(pool, opt_out, participant) >= 0 })
     and Int.min_value()
       <= pool.header.balance + pool.participants.entry_list()
-        .sum(entry => entry.value.balance - due_balance(pool, entry.value))
+        .sum(entry => entry.value.balance - due_balance(pool, opt_out, entry.value))
       <= Int.max_value()
 }
 
 // What a participant should end with: its target, unless its sweep has to be held back.
-pub spec fn due_balance(pool: Pool, participant: Participant) -> Int {
-  is_held =
-    is_listed(pool, participant.entity, pool.header.entity) or wanted_balance(participant) < 0
-  if is_held { participant.balance } else { wanted_balance(participant) }
+pub spec fn due_balance(pool: Pool, opt_out: OptOut, participant: Participant) -> Int {
+  is_barred =
+    not opt_out.allow_blocked_pairs and is_listed(pool, participant.entity, pool.header.entity)
+  is_too_low = not opt_out.allow_negative and wanted_balance(participant) < 0
+  if is_barred or is_too_low { participant.balance } else { wanted_balance(participant) }
 }
 
 pub spec fn entity_of(pool: Pool, id: AccountId) -> Entity? {

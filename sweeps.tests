@@ -146,3 +146,45 @@ test "a pool is refused if an overdraft can't be covered, and each such account 
   pool.block("Parent", "Fenced")
   expect pool.sweep() fails :overdrawn(["blocked", "under target", "at target", "over target"])
 }
+
+// Each default holds back one of the first two accounts, and both hold back the third.
+fn pool_that_needs_both_lifted() -> Pool {
+  var pool = empty_pool()
+  pool.add("blocked", zeroed(100, "Fenced"))
+  pool.add("low", keeping(-50, balance: 10))
+  pool.add("both", keeping(-5, balance: 2, entity: "Fenced"))
+  pool.block("Parent", "Fenced")
+  pool
+}
+
+test "allowing negative balances still holds back blocked pairs" {
+  plan = pool_that_needs_both_lifted().sweep_with_opt_out(OptOut { allow_negative: true })
+  expect plan.instructions == [pay("low", "HQ", 60)] and plan.balances["low"] == -50
+  expect plan.held_back.keys() == ["blocked", "both"]
+}
+
+test "allowing blocked pairs still holds back a target below zero" {
+  plan = pool_that_needs_both_lifted().sweep_with_opt_out(OptOut { allow_blocked_pairs: true })
+  expect plan.instructions == [pay("blocked", "HQ", 100)]
+  expect plan.held_back.keys() == ["low", "both"]
+  expect plan.held_back["both"].reason == :target_below_zero
+}
+
+test "with both lifted, nothing is held back" {
+  opt_out = OptOut { allow_negative: true, allow_blocked_pairs: true }
+  plan = pool_that_needs_both_lifted().sweep_with_opt_out(opt_out)
+  expect plan.held_back.is_empty() and plan.balances["HQ"] == 167
+}
+
+test "either opt-out gets a plan for a blocked overdraft" {
+  var pool = empty_pool()
+  pool.add("A", zeroed(-30))
+  pool.block("Parent", "Sub")
+  expect pool.sweep_with_opt_out(OptOut {}) fails :overdrawn(["A"])
+
+  left = pool.sweep_with_opt_out(OptOut { allow_negative: true })
+  expect left.balances["A"] == -30 and left.held_back["A"].reason == :blocked_pair
+
+  covered = pool.sweep_with_opt_out(OptOut { allow_blocked_pairs: true })
+  expect covered.instructions == [pay("HQ", "A", 30)]
+}
