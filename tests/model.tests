@@ -1,0 +1,95 @@
+// Compares the package with a plain model that's written from SPEC.md and NOTES.md. It sees only
+// what an importer does.
+import sweeps { AccountId, Entity, Header, HeldBack, Instruction, OptOut, Participant, Plan, Pool }
+import sweeps { Reason, Refusal }
+
+// With so few entities and amounts, blocked pairs and exact targets come up often.
+type Company = parent | east | west
+type Small = Int where -3 <= it <= 3
+
+// An account without a target is swept to zero.
+data Account { company: Company, balance: Small, target: Small? }
+data Evening { header_balance: Small, accounts: List<Account>, blocked: List<(Company, Company)> }
+
+type Outcome = plan(Plan) | refused(Refusal)
+
+fn id_at(position: Int) -> AccountId { AccountId("account {position}") }
+
+fn entity_of(company: Company) -> Entity { Entity("{company}") }
+
+fn pool_of(evening: Evening) -> Pool {
+  var pool = Pool(Header { id: "HQ", entity: entity_of(:parent), balance: evening.header_balance })
+  for (first, second) in evening.blocked { pool.block(entity_of(first), entity_of(second)) }
+  for position, account in evening.accounts {
+    pool.add(id_at(position), Participant {
+      entity: entity_of(account.company),
+      balance: account.balance,
+      rule: if account.target is some(target) { :threshold(target) } else { :zero_balance },
+    })
+  }
+
+  pool
+}
+
+fn model(evening: Evening, opt_out: OptOut) -> Outcome {
+  var plan = Plan { instructions: [], balances: Map(), held_back: Map() }
+  plan.balances["HQ"] = evening.header_balance
+  for position, account in evening.accounts {
+    id = id_at(position)
+    target = account.target else 0
+    plan.balances[id] = account.balance
+    if account.balance == target { continue }
+
+    instruction = if account.balance > target {
+      Instruction { from: id, to: "HQ", amount: account.balance - target }
+    } else {
+      Instruction { from: "HQ", to: id, amount: target - account.balance }
+    }
+
+    is_blocked = evening.blocked.has((:parent, account.company))
+      or evening.blocked.has((account.company, :parent))
+    if is_blocked and not opt_out.allow_blocked_pairs {
+      plan.held_back[id] = HeldBack { instruction, reason: :blocked_pair }
+    } else if target < 0 and not opt_out.allow_negative {
+      plan.held_back[id] = HeldBack { instruction, reason: :target_below_zero }
+    } else {
+      plan.instructions.push(instruction)
+    }
+  }
+
+  plan.instructions.sort_by(instruction => instruction.from == "HQ")
+  for instruction in plan.instructions {
+    plan.balances[instruction.from] -= instruction.amount
+    plan.balances[instruction.to] += instruction.amount
+  }
+
+  overdrawn = plan.balances.keys().filter(id => id != "HQ" and plan.balances[id] < 0)
+  if overdrawn.is_empty() or opt_out.allow_negative {
+    :plan(plan)
+  } else {
+    :refused(:overdrawn(overdrawn))
+  }
+}
+
+fn expect_agreement(evening: Evening, opt_out: OptOut) {
+  pool = pool_of(evening)
+  by_default = Outcome.plan(pool.sweep()) catch refusal { :refused(refusal) }
+  expect by_default == model(evening, OptOut { allow_negative: false, allow_blocked_pairs: false })
+
+  opted_out = Outcome.plan(pool.sweep_with_opt_out(opt_out)) catch refusal { :refused(refusal) }
+  expect opted_out == model(evening, opt_out)
+}
+
+test "any evening agrees with the model" (evening: Evening, opt_out: OptOut) {
+  expect_agreement(evening, opt_out)
+}
+
+test "every kind of lone participant agrees with the model" {
+  target: Small? = each(none, -2, -1, 0, 1)
+  account = Account { company: each(Company.all), balance: each(-2, -1, 0, 1, 2), target }
+  blocked: List<(Company, Company)> = [
+    (each(Company.parent, Company.east), each(Company.parent, Company.west)),
+  ]
+  opt_out = OptOut { allow_negative: each(false, true), allow_blocked_pairs: each(false, true) }
+  expect_agreement(Evening { header_balance: 1, accounts: [account], blocked }, opt_out)
+}
