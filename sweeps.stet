@@ -95,7 +95,7 @@ pub data Plan {
   // What the instructions leave in every account, including the header.
   balances: Map<AccountId, Int>,
 
-  // By participant.
+  // The sweeps that were left out of `instructions`, under each participant's id.
   held_back: Map<AccountId, HeldBack>,
 }
 
@@ -149,17 +149,23 @@ fn Pool.build_plan(self, opt_out: OptOut) -> Plan fails Refusal {
   claim succeeds == can_be_swept(self, opt_out)
 
   var collections = List<Instruction>(), fundings = List<Instruction>()
-  var balances = Map<AccountId, Int>(), header_balance = i128(@header.balance)
-  var held_back = Map<AccountId, HeldBack>()
+  var balances = Map<AccountId, Int>(), held_back = Map<AccountId, HeldBack>()
+
+  // This is wide, so that the order of the accounts can't decide whether the header's balance fits.
+  var header_balance = i128(@header.balance)
   for id, participant in @participants {
+    // `balances` has just the participants that are done.
     invariant every key: AccountId {
       balances.has(key) == (@participants.has(key) and not _rest.has(key))
     }
 
+    // The total is kept.
     invariant header_balance
         + maps.sum(balances, balance => balance)
         + _rest.entry_list().sum(entry => entry.value.balance)
       == @header.balance + maps.sum(@participants, each => each.balance)
+
+    // The instructions so far account for every change.
     invariant header_balance
       == @header.balance + net_inflow(collections, @header.id) + net_inflow(fundings, @header.id)
     invariant every key, each in @participants {
@@ -167,6 +173,7 @@ fn Pool.build_plan(self, opt_out: OptOut) -> Plan fails Refusal {
         == each.balance + net_inflow(collections, key) + net_inflow(fundings, key)
     }
 
+    // The balances are those that are due, so a refusal is never needless.
     invariant every key, balance in balances {
       @participants.get(key) is some(each) and balance == due_balance(self, opt_out, each)
     }
@@ -176,6 +183,7 @@ fn Pool.build_plan(self, opt_out: OptOut) -> Plan fails Refusal {
       == @header.balance + @participants.entry_list()
         .sum(entry => entry.value.balance - due_balance(self, opt_out, entry.value))
 
+    // Each participant that's done is either held back and untouched, or at its target.
     invariant every key, held in held_back { is_explained(self, opt_out, key, held) }
     invariant every key, _ in held_back {
       balances.has(key) and balances.get(key) == @participants.get(key)?.balance
@@ -237,7 +245,11 @@ fn Rule.target(self) -> Int {
 // What the participant holds over its target. A shortfall is negative.
 fn Participant.excess(self) -> i128 { i128(@balance) - @rule.target() }
 
-fn Participant.sweep_fits(self) -> Bool { @excess().abs() <= Int.max_value() }
+fn Participant.sweep_fits(self) -> Bool {
+  claim result == (-Int.max_value() <= @balance - wanted_balance(self) <= Int.max_value())
+
+  @excess().abs() <= Int.max_value()
+}
 
 // The claims above are written in these terms. They restate the rules, and share no code with what
 // they check.
