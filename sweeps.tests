@@ -188,3 +188,13 @@ test "either opt-out gets a plan for a blocked overdraft" {
   covered = pool.sweep_with_opt_out(OptOut { allow_blocked_pairs: true })
   expect covered.instructions == [pay("HQ", "A", 30)]
 }
+
+test "a failure or a reason says what's wrong" {
+  expect "{BadAccount.duplicate("A")}" == "account A is already in the pool"
+  expect "{BadAccount.sweep_too_large("A")}" == "the sweep for account A doesn't fit in 64 bits"
+  expect "{Reason.target_below_zero}" == "the participant's target is below zero"
+  expect "{Refusal.overdrawn(["A", "B"])}"
+    == `no permitted sweep covers these overdrawn accounts: ["A", "B"]`
+  expect "{Refusal.header_out_of_range}"
+    == "the header's balance after the sweeps doesn't fit in 64 bits"
+}
