@@ -1,2 +1,82 @@
 # sweeps
-A Stet package that turns a cash pool's end-of-day balances into sweep instructions.
+A Stet package that turns a cash pool's end-of-day balances into zero-balance and threshold sweeps. It returns the instructions, the balances that they leave, and every sweep that it held back, with the reason. By default, no participant ends negative, and no instruction joins a blocked pair of legal entities.
+
+## Using it
+In your project, run `stet add DIR treasury/sweeps`, where DIR is this folder. The package only computes, so it needs no grants.
+
+```stet
+import treasury/sweeps { Header, Participant, Pool }
+
+fn main() {
+  var pool = Pool(Header { id: "HQ", entity: "Acme Holdings", balance: 1_000_000 })
+  pool.add("SALES", Participant { entity: "Acme DE", balance: 425_050, rule: :zero_balance })
+  pool.add("PAYROLL", Participant { entity: "Acme FR", balance: -30_000, rule: :threshold(50_000) })
+  pool.add("CLIENTS", Participant { entity: "Acme Trust", balance: 90_000, rule: :zero_balance })
+  pool.block("Acme Holdings", "Acme Trust")
+
+  plan = pool.sweep()
+  for instruction in plan.instructions {
+    Console.print("pay {instruction.amount} from {instruction.from} to {instruction.to}")
+  }
+
+  for id, held in plan.held_back {
+    Console.print("held back {held.instruction.amount} for {id}: {held.reason}")
+  }
+
+  for id, balance in plan.balances { Console.print("{id} ends at {balance}") }
+}
+```
+
+That's demo/main.stet, and it prints:
+
+    pay 425050 from SALES to HQ
+    pay 80000 from HQ to PAYROLL
+    held back 90000 for CLIENTS: the two entities are a blocked pair
+    SALES ends at 0
+    PAYROLL ends at 50000
+    CLIENTS ends at 90000
+    HQ ends at 1345050
+
+| Call | What it does | It fails with |
+|-|-|-|
+| `Pool(header)` | Starts a pool. The header may end negative | |
+| `pool.add(id, participant)` | Adds an account, whose rule is `:zero_balance` or `:threshold(target)` | `:duplicate(id)`, or `:sweep_too_large(id)` if its sweep doesn't fit in an Int |
+| `pool.block(first, second)` | Bars sweeps between two entities, in both directions | |
+| `pool.sweep()` | Returns the plan | `:overdrawn(ids)`, or `:header_out_of_range` if the header's new balance doesn't fit in an Int |
+
+- Amounts are Ints, in the minor units of one currency. Use a pool for each currency.
+- Ids and entities are compared exactly, so spell an entity the same way in `add` and `block`.
+- Instructions that pay the header come first, and then those that it pays, each in the order that the accounts were added. An account gets at most one, and none if it's at its target.
+- A sweep is held back whole, as `:blocked_pair` or `:target_below_zero`.
+- If a participant starts negative and no permitted sweep covers it, there's no plan, and `:overdrawn` names every such account. Leave those out of the pool, or opt out.
+
+## Opting out
+To lift a default, import `OptOut` too, and set `allow_negative`, `allow_blocked_pairs` or both:
+
+```stet
+plan = pool.sweep_with_opt_out(OptOut { allow_negative: true })
+```
+
+To ban that call from your program, put this in its package.stet. `nobody may use other opt-outs` bans it too.
+
+    limits
+      nobody may use treasury/sweeps.Pool.sweep_with_opt_out
+
+## What's proved
+For every pool, with or without the opt-out:
+- The total of all balances after the sweeps equals the total before.
+- No participant ends negative unless you set `allow_negative`, and no instruction joins a blocked pair unless you set `allow_blocked_pairs`.
+- A participant that isn't listed as held back ends at exactly zero, or exactly its target.
+- Each instruction moves a positive amount between the header and a participant, and paying them all leaves exactly the plan's balances.
+- A sweep that's held back is the one that the rule called for. Its reason is true and wasn't lifted, and that participant's balance is unchanged.
+- A pool is refused only if a participant would end negative against the default, or the header's balance wouldn't fit.
+- `add` and `block` record what they're given and change nothing else. `add` refuses just a duplicate or a sweep that's too large.
+- Every call ends, and none panics.
+
+## What's only tested
+- The order of the instructions, and that an account gets at most one.
+- Which failure is reported, which accounts it names, its wording, and which reason is given when both apply.
+- That an importer can ban the opt-out (test/ban.sh).
+- Size: test/large.stet fills and sweeps a pool of a million accounts and 100,000 blocked pairs, which took 0.7 s and 320 MB.
+
+tests/model.tests also compares whole plans with a plain model.
