@@ -13,7 +13,7 @@
 4. A participant whose sweep wasn't held back ends at exactly zero, or exactly its target.
 5. Paying the instructions leaves exactly the balances that I was shown.
 6. Every sweep that's held back is listed with a true reason, and moves nothing.
-7. The option lifts only the default that I name, and I can ban it.
+7. The option lifts only the default that I name, and I can ban it. Once I have, no other call lifts one.
 
 ## Other rules
 - A sweep that's both blocked and aimed below zero is listed once, as blocked.

@@ -10,7 +10,8 @@ mkdir src
 head -n 1 "$package/package.stet" > package.stet
 stet add "$package" treasury/sweeps
 
-# Builds a program that makes the given call on a pool.
+# Builds a program that makes the given call on a pool, and prints the two balances that it leaves.
+# By default, A is held back for its target and B for its entity.
 build_with() {
   cat > src/main.stet <<END
 import treasury/sweeps
@@ -18,26 +19,46 @@ import treasury/sweeps
 fn main() {
   var pool = sweeps.Pool(sweeps.Header { id: "HQ", entity: "Parent", balance: 0 })
   pool.add("A", sweeps.Participant { entity: "Sub", balance: 10, rule: :threshold(-5) })
-  Console.print("{pool.$1.balances["A"]}")
+  pool.add("B", sweeps.Participant { entity: "Fenced", balance: 20, rule: :zero_balance })
+  pool.block("Parent", "Fenced")
+  plan = pool.$1
+  Console.print("{plan.balances["A"]} {plan.balances["B"]}")
 }
 END
   stet build src/main.stet --dev -o program
 }
 
-opt_out='sweep_with_opt_out(sweeps.OptOut { allow_negative: true })'
-build_with "$opt_out"
-test "$(./program)" = -5
-
-cp package.stet unlimited
-for banned in treasury/sweeps.Pool.sweep_with_opt_out 'other opt-outs'; do
-  { cat unlimited; printf '\nlimits\n  nobody may use %s\n' "$banned"; } > package.stet
-
-  if build_with "$opt_out" > refusal 2>&1; then
-    echo "the opt-out was built although $banned is banned"
+# Expects the build to refuse the given call, with an error that matches the pattern.
+expect_refusal() {
+  if build_with "$1" > refusal 2>&1; then
+    echo "$1 was built, with this package.stet:"
+    cat package.stet
     exit 1
   fi
-  grep 'src/main.stet.*over-limits.*sweep_with_opt_out' refusal
+  cat refusal
+  grep -q "src/main.stet.*$2" refusal
+}
+
+negative='sweeps.OptOut { allow_negative: true }'
+blocked='sweeps.OptOut { allow_blocked_pairs: true }'
+
+build_with "sweep_with_opt_out($negative)"
+test "$(./program)" = '-5 20'
+build_with "sweep_with_opt_out($blocked)"
+test "$(./program)" = '10 0'
+
+by_name='  nobody may use treasury/sweeps.Pool.sweep_with_opt_out'
+by_kind='  nobody may use other opt-outs'
+
+cp package.stet unlimited
+for bans in "$by_name" "$by_kind" "$by_name\n$by_kind"; do
+  { cat unlimited; printf '\nlimits\n%b\n' "$bans"; } > package.stet
+
+  for opt_out in "$negative" "$blocked"; do
+    expect_refusal "sweep_with_opt_out($opt_out)" 'over-limits.*sweep_with_opt_out'
+    expect_refusal "build_plan($opt_out)" 'not-public.*build_plan'
+  done
 
   build_with 'sweep()'
-  test "$(./program)" = 10
+  test "$(./program)" = '10 20'
 done
