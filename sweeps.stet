@@ -154,6 +154,7 @@ fn Pool.build_plan(self, opt_out: OptOut) -> Plan fails Refusal {
   claim if succeeds { instructions_leave_balances(self, result) }
   claim if succeeds { each_instruction_joins_the_header(self, result) }
   claim if succeeds { explains_held_sweeps(self, opt_out, result) }
+  claim if succeeds { sweeps_each_account_once(self, result) }
   claim succeeds == can_be_swept(self, opt_out)
 
   var collections = List<Instruction>(), fundings = List<Instruction>()
@@ -199,6 +200,12 @@ fn Pool.build_plan(self, opt_out: OptOut) -> Plan fails Refusal {
 
     invariant every key, each in @participants {
       _rest.has(key) or held_back.has(key) or balances.get(key) == wanted_balance(each)
+    }
+
+    // Each participant that's done has one instruction if it was swept, and the rest have none.
+    invariant every key, each in @participants {
+      stays_put = _rest.has(key) or held_back.has(key) or each.balance == wanted_balance(each)
+      times_named(collections, key) + times_named(fundings, key) == if stays_put { 0 } else { 1 }
     }
 
     balances[id] = participant.balance
@@ -273,6 +280,7 @@ pub spec fn follows_the_rules(pool: Pool, opt_out: OptOut, plan: Plan) -> Bool {
     and instructions_leave_balances(pool, plan)
     and each_instruction_joins_the_header(pool, plan)
     and explains_held_sweeps(pool, opt_out, plan)
+    and sweeps_each_account_once(pool, plan)
 }
 
 pub spec fn reaches_targets(pool: Pool, plan: Plan) -> Bool {
@@ -298,6 +306,15 @@ pub spec fn each_instruction_joins_the_header(pool: Pool, plan: Plan) -> Bool {
     each.amount > 0
       and ((each.to == pool.header.id and pool.participants.has(each.from))
         or (each.from == pool.header.id and pool.participants.has(each.to)))
+  }
+}
+
+// No instruction names a participant that's held back or already at its target, and exactly one
+// names each of the others. Balances alone would allow a payment out and back, or a split sweep.
+pub spec fn sweeps_each_account_once(pool: Pool, plan: Plan) -> Bool {
+  every id, participant in pool.participants {
+    stays_put = plan.held_back.has(id) or participant.balance == wanted_balance(participant)
+    times_named(plan.instructions, id) == if stays_put { 0 } else { 1 }
   }
 }
 
@@ -363,6 +380,10 @@ pub spec fn is_listed(pool: Pool, first: Entity, second: Entity) -> Bool {
 
 pub spec fn wanted_balance(participant: Participant) -> Int {
   if participant.rule is :threshold(target) { target } else { 0 }
+}
+
+pub spec fn times_named(instructions: [Instruction], id: AccountId) -> Int {
+  instructions.count(each => each.from == id or each.to == id)
 }
 
 pub spec fn net_inflow(instructions: [Instruction], id: AccountId) -> Int {
