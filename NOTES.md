@@ -14,8 +14,10 @@
 5. Paying the instructions leaves exactly the balances that I was shown.
 6. Every sweep that's held back is listed with a true reason, and moves nothing.
 7. The option lifts only the default that I name, and I can ban it. Once I have, no other call lifts one.
+8. A refusal for overdrafts names every account that would end negative, and no other.
 
 ## Other rules
+- A pool that has an uncovered overdraft is refused for that, even if the header's balance wouldn't fit either.
 - A sweep that's both blocked and aimed below zero is listed once, as blocked.
 - A pair that names one entity twice blocks sweeps between that entity's own accounts.
 - A blocked pair may name entities that have no account in the pool, so one list can serve a whole group.

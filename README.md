@@ -70,13 +70,15 @@ For every pool, with or without the opt-out:
 - Each instruction moves a positive amount between the header and a participant, and paying them all leaves exactly the plan's balances.
 - A sweep that's held back is the one that the rule called for. Its reason is true and wasn't lifted, and that participant's balance is unchanged.
 - No instruction names a participant that's held back or already at its target, and exactly one names each of the others.
-- A pool is refused only if a participant would end negative against the default, or the header's balance wouldn't fit.
+- A pool is refused only if a participant would end negative against the default, or the header's balance wouldn't fit. If both apply, it's refused as `:overdrawn`.
+- `:overdrawn` names exactly the participants that would end negative, once each and in the pool's order. Each of them starts negative.
 - `add` and `block` record what they're given and change nothing else. `add` refuses just a duplicate or a sweep that's too large.
 - Every call ends, and none panics.
 
 ## What's only tested
 - The order of the instructions.
-- Which failure is reported, which accounts it names, its wording, and which reason is given when both apply.
+- Which failure `add` reports, the wording of the messages, and which reason is given when both apply.
+- That leaving out the overdrawn accounts gets a plan.
 - That an importer can ban the opt-out (test/ban.sh).
 - Size: test/large.stet fills and sweeps a pool of a million accounts and 100,000 blocked pairs, which took 0.7 s and 320 MB.
 

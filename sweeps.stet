@@ -129,6 +129,8 @@ pub fn Pool.sweep(self) -> Plan fails Refusal {
   claim if succeeds { joins_no_blocked_pair(self, result) }
   claim if succeeds { follows_the_rules(self, OptOut {}, result) }
   claim succeeds == can_be_swept(self, OptOut {})
+  claim if fails refusal { explains_refusal(self, OptOut {}, refusal) }
+  claim if fails :overdrawn(ids) { start_negative(self, ids) }
 
   @build_plan(OptOut {})
 }
@@ -142,6 +144,8 @@ pub restricted fn Pool.sweep_with_opt_out(self, opt_out: OptOut) -> Plan fails R
   claim if succeeds and not opt_out.allow_blocked_pairs { joins_no_blocked_pair(self, result) }
   claim if succeeds { follows_the_rules(self, opt_out, result) }
   claim succeeds == can_be_swept(self, opt_out)
+  claim if fails refusal { explains_refusal(self, opt_out, refusal) }
+  claim if fails :overdrawn(ids) { start_negative(self, ids) }
 
   @build_plan(opt_out)
 }
@@ -156,6 +160,8 @@ fn Pool.build_plan(self, opt_out: OptOut) -> Plan fails Refusal {
   claim if succeeds { explains_held_sweeps(self, opt_out, result) }
   claim if succeeds { sweeps_each_account_once(self, result) }
   claim succeeds == can_be_swept(self, opt_out)
+  claim if fails refusal { explains_refusal(self, opt_out, refusal) }
+  claim if fails :overdrawn(ids) { start_negative(self, ids) }
 
   var collections = List<Instruction>(), fundings = List<Instruction>()
   var balances = Map<AccountId, Int>(), held_back = Map<AccountId, HeldBack>()
@@ -167,6 +173,9 @@ fn Pool.build_plan(self, opt_out: OptOut) -> Plan fails Refusal {
     invariant every key: AccountId {
       balances.has(key) == (@participants.has(key) and not _rest.has(key))
     }
+
+    // It has them in the order that they were added.
+    invariant balances.keys() + _rest.entry_list().map(entry => entry.key) == @participants.keys()
 
     // The total is kept.
     invariant header_balance
@@ -229,12 +238,23 @@ fn Pool.build_plan(self, opt_out: OptOut) -> Plan fails Refusal {
   }
 
   if not opt_out.allow_negative {
-    overdrawn = balances.filter_map((id, balance) => if balance < 0 { id } else { none })
+    overdrawn = negative_accounts(balances)
+    proof filter_same(
+      @participants.keys(),
+      key => (balances.get(key) else 0) < 0,
+      key => would_end_negative(self, opt_out, key),
+    )
     if not overdrawn.is_empty() { fail :overdrawn(overdrawn) }
   }
 
   balances[@header.id] = Int.of(header_balance) else fail :header_out_of_range
   Plan { instructions: collections + fundings, balances, held_back }
+}
+
+fn negative_accounts(balances: Map<AccountId, Int>) -> List<AccountId> {
+  claim result == balances.keys().filter(id => (balances.get(id) else 0) < 0)
+
+  balances.filter_map((id, balance) => if balance < 0 { id } else { none })
 }
 
 fn Pool.reason_to_hold(self, participant: Participant, opt_out: OptOut) -> Reason? {
@@ -360,6 +380,27 @@ pub spec fn can_be_swept(pool: Pool, opt_out: OptOut) -> Bool {
       <= pool.header.balance + pool.participants.entry_list()
         .sum(entry => entry.value.balance - due_balance(pool, opt_out, entry.value))
       <= Int.max_value()
+}
+
+// An overdraft is always reported, even if the header's balance wouldn't fit either. The list has
+// each such account once, in the order that they were added, and no other.
+pub spec fn explains_refusal(pool: Pool, opt_out: OptOut, refusal: Refusal) -> Bool {
+  overdrawn = pool.participants.keys().filter(id => would_end_negative(pool, opt_out, id))
+  match refusal {
+    :overdrawn(ids) => not opt_out.allow_negative and ids == overdrawn and ids.size > 0
+    :header_out_of_range => opt_out.allow_negative or overdrawn.size == 0
+  }
+}
+
+// Nobody is reported as overdrawn who isn't, whatever the rules for holding back are.
+pub spec fn start_negative(pool: Pool, ids: [AccountId]) -> Bool {
+  every id in ids {
+    pool.participants.get(id) is some(participant) and participant.balance < 0
+  }
+}
+
+pub spec fn would_end_negative(pool: Pool, opt_out: OptOut, id: AccountId) -> Bool {
+  pool.participants.get(id) is some(participant) and due_balance(pool, opt_out, participant) < 0
 }
 
 // What a participant should end with: its target, unless its sweep has to be held back.

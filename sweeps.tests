@@ -147,6 +147,15 @@ test "a pool is refused if an overdraft can't be covered, and each such account 
   expect pool.sweep() fails :overdrawn(["blocked", "under target", "at target", "over target"])
 }
 
+test "an overdraft is reported even if the header's balance wouldn't fit either" {
+  var pool = empty_pool(Int.max_value())
+  pool.add("A", zeroed(1))
+  pool.add("B", zeroed(-1, "Fenced"))
+  pool.block("Parent", "Fenced")
+  expect pool.sweep() fails :overdrawn(["B"])
+  expect pool.sweep_with_opt_out(OptOut { allow_negative: true }) fails :header_out_of_range
+}
+
 // Each default holds back one of the first two accounts, and both hold back the third.
 fn pool_that_needs_both_lifted() -> Pool {
   var pool = empty_pool()

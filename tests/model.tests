@@ -17,10 +17,11 @@ fn id_at(position: Int) -> AccountId { AccountId("account {position}") }
 
 fn entity_of(company: Company) -> Entity { Entity("{company}") }
 
-fn pool_of(evening: Evening) -> Pool {
+fn pool_of(evening: Evening, left_out: [AccountId] = []) -> Pool {
   var pool = Pool(Header { id: "HQ", entity: entity_of(:parent), balance: evening.header_balance })
   for (first, second) in evening.blocked { pool.block(entity_of(first), entity_of(second)) }
   for position, account in evening.accounts {
+    if left_out.has(id_at(position)) { continue }
     pool.add(id_at(position), Participant {
       entity: entity_of(account.company),
       balance: account.balance,
@@ -92,4 +93,20 @@ test "every kind of lone participant agrees with the model" {
   ]
   opt_out = OptOut { allow_negative: each(false, true), allow_blocked_pairs: each(false, true) }
   expect_agreement(Evening { header_balance: 1, accounts: [account], blocked }, opt_out)
+}
+
+// README.md tells a treasurer to do this.
+test "leaving out the overdrawn accounts gets a plan, and each of them has to go" (
+  evening: Evening,
+) {
+  _ = pool_of(evening).sweep() catch :overdrawn(ids) {
+    expect pool_of(evening, left_out: ids).sweep() succeeds
+    for kept in ids {
+      expect pool_of(evening, left_out: ids.filter(id => id != kept)).sweep() fails :overdrawn([
+        kept,
+      ])
+    }
+
+    return
+  }
 }
