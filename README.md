@@ -68,16 +68,16 @@ For every pool, with or without the opt-out:
 - No participant ends negative unless you set `allow_negative`, and no instruction joins a blocked pair unless you set `allow_blocked_pairs`.
 - A participant that isn't listed as held back ends at exactly zero, or exactly its target.
 - Each instruction moves a positive amount between the header and a participant, and paying them all leaves exactly the plan's balances.
-- A sweep that's held back is the one that the rule called for. Its reason is true and wasn't lifted, and that participant's balance is unchanged.
+- A sweep that's held back is the one that the rule called for. Its reason is true and wasn't lifted, and that participant's balance is unchanged. If both reasons apply, it's listed as blocked.
 - No instruction names a participant that's held back or already at its target, and exactly one names each of the others.
 - A pool is refused only if a participant would end negative against the default, or the header's balance wouldn't fit. If both apply, it's refused as `:overdrawn`.
 - `:overdrawn` names exactly the participants that would end negative, once each and in the pool's order. Each of them starts negative.
-- `add` and `block` record what they're given and change nothing else. `add` refuses just a duplicate or a sweep that's too large.
+- `add` and `block` record what they're given and change nothing else. `add` puts the account last in the pool's order. It refuses just a duplicate or a sweep that's too large, and says which, and for what account.
 - Every call ends, and none panics.
 
 ## What's only tested
 - The order of the instructions.
-- Which failure `add` reports, the wording of the messages, and which reason is given when both apply.
+- The wording of the messages.
 - That leaving out the overdrawn accounts gets a plan.
 - That an importer can ban the opt-out (test/ban.sh).
 - Size: test/large.stet fills and sweeps a pool of a million accounts and 100,000 blocked pairs, which took 0.7 s and 320 MB.

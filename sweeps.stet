@@ -56,7 +56,13 @@ pub fn Pool.new(take header: Header) -> Pool {
 // Adds a participant. A second balance for one account is refused, since either could be wrong.
 pub fn Pool.add(edit self, id: AccountId, participant: Participant) fails BadAccount {
   claim fails == (id == @header.id or (old @participants).has(id) or not participant.sweep_fits())
+  claim if fails problem {
+    is_taken = id == @header.id or @participants.has(id)
+    problem == if is_taken { BadAccount.duplicate(id) } else { :sweep_too_large(id) }
+  }
+
   claim if succeeds { @participants.get(id) == participant } else { identical(self, old self) }
+  claim if succeeds { @participants.keys() == (old @participants).keys() + [id] }
   claim every other: AccountId {
     other == id or @participants.get(other) == (old @participants).get(other)
   }
@@ -355,7 +361,8 @@ pub spec fn explains_held_sweeps(pool: Pool, opt_out: OptOut, plan: Plan) -> Boo
   }
 }
 
-// The sweep is the one that the participant's rule called for, and its reason is true.
+// The sweep is the one that the participant's rule called for, and its reason is true. If both
+// reasons are, it's listed as blocked.
 pub spec fn is_explained(pool: Pool, opt_out: OptOut, id: AccountId, held: HeldBack) -> Bool {
   participant = pool.participants.get(id) else return false
   held.instruction.amount > 0
@@ -364,7 +371,10 @@ pub spec fn is_explained(pool: Pool, opt_out: OptOut, id: AccountId, held: HeldB
     and match held.reason {
       :blocked_pair =>
         not opt_out.allow_blocked_pairs and is_listed(pool, participant.entity, pool.header.entity)
-      :target_below_zero => not opt_out.allow_negative and wanted_balance(participant) < 0
+      :target_below_zero => not opt_out.allow_negative
+        and wanted_balance(participant) < 0
+        and (opt_out.allow_blocked_pairs
+          or not is_listed(pool, participant.entity, pool.header.entity))
     }
 }
 
