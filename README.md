@@ -70,13 +70,13 @@ For every pool, with or without the opt-out:
 - Each instruction moves a positive amount between the header and a participant, and paying them all leaves exactly the plan's balances.
 - A sweep that's held back is the one that the rule called for. Its reason is true and wasn't lifted, and that participant's balance is unchanged. If both reasons apply, it's listed as blocked.
 - No instruction names a participant that's held back or already at its target, and exactly one names each of the others.
+- Instructions that pay the header come before those that it pays, each in the pool's order.
 - A pool is refused only if a participant would end negative against the default, or the header's balance wouldn't fit. If both apply, it's refused as `:overdrawn`.
 - `:overdrawn` names exactly the participants that would end negative, once each and in the pool's order. Each of them starts negative.
 - `add` and `block` record what they're given and change nothing else. `add` puts the account last in the pool's order. It refuses just a duplicate or a sweep that's too large, and says which, and for what account.
 - Every call ends, and none panics.
 
 ## What's only tested
-- The order of the instructions.
 - The wording of the messages.
 - That leaving out the overdrawn accounts gets a plan.
 - That an importer can ban the opt-out (test/ban.sh).

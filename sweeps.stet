@@ -165,6 +165,7 @@ fn Pool.build_plan(self, opt_out: OptOut) -> Plan fails Refusal {
   claim if succeeds { each_instruction_joins_the_header(self, result) }
   claim if succeeds { explains_held_sweeps(self, opt_out, result) }
   claim if succeeds { sweeps_each_account_once(self, result) }
+  claim if succeeds { collects_before_funding(self, opt_out, result) }
   claim succeeds == can_be_swept(self, opt_out)
   claim if fails refusal { explains_refusal(self, opt_out, refusal) }
   claim if fails :overdrawn(ids) { start_negative(self, ids) }
@@ -223,7 +224,19 @@ fn Pool.build_plan(self, opt_out: OptOut) -> Plan fails Refusal {
       times_named(collections, key) + times_named(fundings, key) == if stays_put { 0 } else { 1 }
     }
 
+    // Both lists follow the order of the participants that are done.
+    invariant collections.map(each => (each.from, each.to))
+      == collection_routes(self, opt_out, balances.keys())
+    invariant fundings.map(each => (each.from, each.to))
+      == funding_routes(self, opt_out, balances.keys())
+
+    spec done = balances.keys()
+    proof routes_grow(self, opt_out, done, id)
+    prove due_change(self, opt_out, id)
+      == due_balance(self, opt_out, participant) - participant.balance
+
     balances[id] = participant.balance
+    prove balances.keys() == done + [id]
     excess = Int(participant.excess())
     if excess == 0 { continue }
 
@@ -241,6 +254,7 @@ fn Pool.build_plan(self, opt_out: OptOut) -> Plan fails Refusal {
     if excess > 0 { collections.push(instruction) } else { fundings.push(instruction) }
     balances[id] -= excess
     header_balance += excess
+    prove balances.keys() == done + [id]
   }
 
   if not opt_out.allow_negative {
@@ -307,6 +321,7 @@ pub spec fn follows_the_rules(pool: Pool, opt_out: OptOut, plan: Plan) -> Bool {
     and each_instruction_joins_the_header(pool, plan)
     and explains_held_sweeps(pool, opt_out, plan)
     and sweeps_each_account_once(pool, plan)
+    and collects_before_funding(pool, opt_out, plan)
 }
 
 pub spec fn reaches_targets(pool: Pool, plan: Plan) -> Bool {
@@ -342,6 +357,46 @@ pub spec fn sweeps_each_account_once(pool: Pool, plan: Plan) -> Bool {
     stays_put = plan.held_back.has(id) or participant.balance == wanted_balance(participant)
     times_named(plan.instructions, id) == if stays_put { 0 } else { 1 }
   }
+}
+
+// The instructions that pay the header come first, and then those that it pays, each in the order
+// that the accounts were added.
+pub spec fn collects_before_funding(pool: Pool, opt_out: OptOut, plan: Plan) -> Bool {
+  ids = pool.participants.keys()
+  plan.instructions.map(each => (each.from, each.to))
+    == collection_routes(pool, opt_out, ids) + funding_routes(pool, opt_out, ids)
+}
+
+// The payer and the payee for each of these accounts that's due to pay the header.
+pub spec fn collection_routes(
+  pool: Pool,
+  opt_out: OptOut,
+  ids: [AccountId],
+) -> [(AccountId, AccountId)] {
+  opaque
+
+  ids.filter(id => due_change(pool, opt_out, id) < 0).map(id => (id, pool.header.id))
+}
+
+// The same, for each that the header is due to pay.
+pub spec fn funding_routes(
+  pool: Pool,
+  opt_out: OptOut,
+  ids: [AccountId],
+) -> [(AccountId, AccountId)] {
+  opaque
+
+  ids.filter(id => due_change(pool, opt_out, id) > 0).map(id => (pool.header.id, id))
+}
+
+// One more account adds at most its own route, at the end.
+proof fn routes_grow(pool: Pool, opt_out: OptOut, ids: [AccountId], id: AccountId) {
+  spec change = due_change(pool, opt_out, id)
+
+  claim collection_routes(pool, opt_out, ids + [id])
+    == collection_routes(pool, opt_out, ids) + if change < 0 { [(id, pool.header.id)] } else { [] }
+  claim funding_routes(pool, opt_out, ids + [id])
+    == funding_routes(pool, opt_out, ids) + if change > 0 { [(pool.header.id, id)] } else { [] }
 }
 
 pub spec fn joins_no_blocked_pair(pool: Pool, plan: Plan) -> Bool {
@@ -411,6 +466,11 @@ pub spec fn start_negative(pool: Pool, ids: [AccountId]) -> Bool {
 
 pub spec fn would_end_negative(pool: Pool, opt_out: OptOut, id: AccountId) -> Bool {
   pool.participants.get(id) is some(participant) and due_balance(pool, opt_out, participant) < 0
+}
+
+pub spec fn due_change(pool: Pool, opt_out: OptOut, id: AccountId) -> Int {
+  participant = pool.participants.get(id) else return 0
+  due_balance(pool, opt_out, participant) - participant.balance
 }
 
 // What a participant should end with: its target, unless its sweep has to be held back.
