@@ -420,7 +420,8 @@ pub spec fn explains_held_sweeps(pool: Pool, opt_out: OptOut, plan: Plan) -> Boo
 // reasons are, it's listed as blocked.
 pub spec fn is_explained(pool: Pool, opt_out: OptOut, id: AccountId, held: HeldBack) -> Bool {
   participant = pool.participants.get(id) else return false
-  held.instruction.amount > 0
+  participant.balance != wanted_balance(participant)
+    and held.instruction.amount > 0
     and participant.balance + inflow(held.instruction, id) == wanted_balance(participant)
     and inflow(held.instruction, pool.header.id) == -inflow(held.instruction, id)
     and match held.reason {
