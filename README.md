@@ -70,16 +70,27 @@ For every pool, with or without the opt-out:
 - Each instruction moves a positive amount between the header and a participant, and paying them all leaves exactly the plan's balances.
 - A sweep that's held back is the one that the rule called for. Its reason is true and wasn't lifted, and that participant's balance is unchanged. If both reasons apply, it's listed as blocked.
 - No instruction names a participant that's held back or already at its target, and exactly one names each of the others.
-- Instructions that pay the header come before those that it pays, each in the pool's order.
+- Instructions that pay the header come before those that it pays, each in the order that the accounts were added.
 - A pool is refused only if a participant would end negative against the default, or the header's balance wouldn't fit. If both apply, it's refused as `:overdrawn`.
-- `:overdrawn` names exactly the participants that would end negative, once each and in the pool's order. Each of them starts negative.
-- `add` and `block` record what they're given and change nothing else. `add` puts the account last in the pool's order. It refuses just a duplicate or a sweep that's too large, and says which, and for what account.
+- `:overdrawn` names exactly the participants that would end negative, once each and in the order that they were added. Each of them starts negative.
+- `add` and `block` record what they're given and change nothing else. `add` refuses just a duplicate or a sweep that's too large, and says which, and for what account.
 - Every call ends, and none panics.
+
+The compiler also checks that the package's planner can be reached only through `sweep` and `sweep_with_opt_out`, and that no other call leads to the opt-out. So a ban on that one call leaves only `sweep`.
+
+## Where the proofs stop
+- They're about the plan as it's returned. A `Plan` is plain data, so neither they nor the ban stop your program from editing one, or from paying a held-back instruction.
+- They take the balances, entities and pairs as you give them. A pair that's spelled differently from the account's entity blocks nothing.
+- A pair is tested against the two ends of each instruction, so cash can pass between two blocked participants by way of the header.
+- Only the header's final balance is known to fit in an Int. Its running balance, partway through the instructions, may not.
+- They say nothing about time, or running out of memory.
+
+Nothing above rests on a check at run time.
 
 ## What's only tested
 - The wording of the messages.
-- That leaving out the overdrawn accounts gets a plan.
-- That an importer can ban the opt-out (test/ban.sh).
+- That leaving out the overdrawn accounts gets a plan, on pools whose amounts are too small to put the header out of range.
+- That each ban stops an importer's build from calling `sweep_with_opt_out`, and still lets it call `sweep` (test/ban.sh).
 - Size: test/large.stet fills and sweeps a pool of a million accounts and 100,000 blocked pairs, which took 0.7 s and 320 MB.
 
 tests/model.tests also compares whole plans with a plain model.

@@ -102,9 +102,8 @@ test "leaving out the overdrawn accounts gets a plan, and each of them has to go
   _ = pool_of(evening).sweep() catch :overdrawn(ids) {
     expect pool_of(evening, left_out: ids).sweep() succeeds
     for kept in ids {
-      expect pool_of(evening, left_out: ids.filter(id => id != kept)).sweep() fails :overdrawn([
-        kept,
-      ])
+      others = ids.filter(id => id != kept)
+      expect pool_of(evening, left_out: others).sweep() fails :overdrawn([kept])
     }
 
     return
