@@ -35,6 +35,17 @@ pub type Pool {
   claim not @participants.has(@header.id)
   claim every _, participant in @participants { participant.sweep_fits() }
 
+  // A sweep that's barred stays barred: no method takes back a pair, or moves an account to another
+  // entity. Either would lift a default without the opt-out.
+  claim every method {
+    (every pair in old @blocked_pairs { @blocked_pairs.has(pair) })
+      and @header.entity == old @header.entity
+      and every id, participant in @participants {
+        (old @participants).get(id) is none
+          or (old @participants).get(id)?.entity == participant.entity
+      }
+  }
+
 pub type BadAccount = duplicate(AccountId) | sweep_too_large(AccountId)
 
 BadAccount is Shown {
