@@ -62,6 +62,8 @@ To ban that call from your program, put this in its package.stet. `nobody may us
     limits
       nobody may use treasury/sweeps.Pool.sweep_with_opt_out
 
+If you keep sweeps.stet among your own source, as a plain module or a trusted folder, `other opt-outs` doesn't cover it. Ban it by name, with the module's path in place of `treasury/sweeps`.
+
 ## What's proved
 For every pool, with or without the opt-out:
 - The total of all balances after the sweeps equals the total before.
@@ -77,7 +79,7 @@ For every pool, with or without the opt-out:
 - None of a pool's methods takes back a blocked pair or changes an account's entity, and your program can't edit its fields.
 - Every call ends, and none panics.
 
-The compiler also checks that the package's planner can be reached only through `sweep` and `sweep_with_opt_out`, and that no other call leads to the opt-out. So a ban on that one call leaves only `sweep`.
+The compiler also checks that the package's planner can be reached only through `sweep` and `sweep_with_opt_out`, and, when test/routes.sh runs, that no other call in the package leads to the opt-out. So a ban on that one call leaves only `sweep`.
 
 ## Where the proofs stop
 - They're about the plan as it's returned. A `Plan` is plain data, so neither they nor the ban stop your program from editing one, or from paying a held-back instruction.
@@ -92,6 +94,7 @@ Nothing above rests on a check at run time.
 - The wording of the messages.
 - That leaving out the overdrawn accounts gets a plan, on pools whose amounts are too small to put the header out of range.
 - That each ban stops an importer's build from calling `sweep_with_opt_out`, and still lets it call `sweep` (test/ban.sh).
+- That a program can make every call, and ban the opt-out by name, whether it holds this as a package, a folder or a plain module (test/import.sh).
 - Size: test/large.stet fills and sweeps a pool of a million accounts and 100,000 blocked pairs, which took 0.7 s and 320 MB.
 
 tests/model.tests also compares whole plans with a plain model.

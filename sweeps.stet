@@ -10,11 +10,8 @@ import maps
 
 // An importer's ban only sees its own calls of `sweep_with_opt_out`. So nothing else that it can
 // call may lead to the planner, which lifts whatever it's told to, except `sweep`, which is proved
-// to lift nothing.
+// to lift nothing. test/routes.sh has the claims about what may lead to those two.
 claim never uses Pool.build_plan except [Pool.sweep, Pool.sweep_with_opt_out]
-
-// Nor may any other call lead to the opt-out.
-claim never uses Pool.sweep_with_opt_out except [Pool.sweep_with_opt_out]
 
 // Both are compared exactly as they're spelled.
 pub type AccountId = distinct Text

@@ -1,0 +1,39 @@
+#!/bin/sh
+# Has the compiler check that no call in the package is a way round an importer's ban.
+#
+# A top-level claim also binds each program that holds the package as its own source, so what's
+# claimed here would stop those programs' own calls. That's why it's only added to a copy.
+set -e
+
+package=$PWD
+scratch=$(mktemp -d)
+trap 'rm -rf "$scratch"' EXIT
+cd "$scratch"
+head -n 1 "$package/package.stet" > package.stet
+stet add "$package" treasury/sweeps
+
+# This is what an importer gets, so it has none of the project's programs.
+cp -R deps/treasury.sweeps claimed
+cd claimed
+cat >> sweeps.stet <<END
+
+// A ban doesn't see the package's own calls of the opt-out.
+claim never uses Pool.sweep_with_opt_out except [Pool.sweep_with_opt_out]
+END
+stet check
+
+# Adds a module with the given function, and expects the claim about the given call to refuse it.
+expect_refusal() {
+  printf 'pub module\n\nimport ./sweeps { Plan, Pool, Refusal }\n\n%s\n' "$2" > planted.stet
+  if stet check > refusal 2>&1; then
+    echo "This was allowed: $2"
+    exit 1
+  fi
+  cat refusal
+  grep -q "planted.stet.*other-route.*never uses Pool.$1\`" refusal
+}
+
+expect_refusal sweep_with_opt_out \
+  'pub fn lift(pool: Pool) -> Plan fails Refusal uses Pool.sweep_with_opt_out {
+  pool.sweep_with_opt_out(sweeps.OptOut { allow_blocked_pairs: true })
+}'
