@@ -79,7 +79,7 @@ For every pool, with or without the opt-out:
 - None of a pool's methods takes back a blocked pair or changes an account's entity, and your program can't edit its fields.
 - Every call ends, and none panics.
 
-The compiler also checks that the package's planner can be reached only through `sweep` and `sweep_with_opt_out`, and, when test/routes.sh runs, that no other call in the package leads to the opt-out. So a ban on that one call leaves only `sweep`.
+The compiler also checks that the package's planner can be reached only through `sweep` and `sweep_with_opt_out`, and, when test/routes.sh runs, that no other call in the package leads to either of them. So once the opt-out is banned, only `sweep` runs the planner, and only on the pool that you give it.
 
 ## Where the proofs stop
 - They're about the plan as it's returned. A `Plan` is plain data, so neither they nor the ban stop your program from editing one, or from paying a held-back instruction.

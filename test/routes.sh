@@ -19,6 +19,9 @@ cat >> sweeps.stet <<END
 
 // A ban doesn't see the package's own calls of the opt-out.
 claim never uses Pool.sweep_with_opt_out except [Pool.sweep_with_opt_out]
+
+// What's proved of a sweep is about the pool that it's given, so no call may give it another.
+claim never uses Pool.sweep except [Pool.sweep]
 END
 stet check
 
@@ -36,4 +39,11 @@ expect_refusal() {
 expect_refusal sweep_with_opt_out \
   'pub fn lift(pool: Pool) -> Plan fails Refusal uses Pool.sweep_with_opt_out {
   pool.sweep_with_opt_out(sweeps.OptOut { allow_blocked_pairs: true })
+}'
+
+expect_refusal sweep \
+  'pub fn sweep_without_pairs(pool: Pool) -> Plan fails Refusal | sweeps.BadAccount {
+  var unblocked = Pool(pool.header)
+  for id, participant in pool.participants { unblocked.add(id, participant) }
+  unblocked.sweep()
 }'
