@@ -76,7 +76,7 @@ For every pool, with or without the opt-out:
 - A pool is refused only if a participant would end negative against the default, or the header's balance wouldn't fit. If both apply, it's refused as `:overdrawn`.
 - `:overdrawn` names exactly the participants that would end negative, once each and in the order that they were added. Each of them starts negative.
 - `add` and `block` record what they're given and change nothing else. `add` refuses just a duplicate or a sweep that's too large, and says which, and for what account.
-- None of a pool's methods takes back a blocked pair or changes an account's entity, and your program can't edit its fields.
+- No method that edits a pool takes back a blocked pair or changes an account's entity, and your program can't edit its fields.
 - Every call ends, and none panics.
 
 The compiler also checks that the package's planner can be reached only through `sweep` and `sweep_with_opt_out`, and, when test/routes.sh runs, that no other call in the package leads to either of them. So once the opt-out is banned, only `sweep` runs the planner, and only on the pool that you give it.
