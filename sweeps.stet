@@ -494,8 +494,23 @@ pub spec fn entity_of(pool: Pool, id: AccountId) -> Entity? {
   if id == pool.header.id { pool.header.entity } else { pool.participants.get(id)?.entity }
 }
 
+// Some pair on the list names these two entities, in either order and however it spells them.
 pub spec fn is_listed(pool: Pool, first: Entity, second: Entity) -> Bool {
-  pool.blocked_pairs.has((first, second)) or pool.blocked_pairs.has((second, first))
+  any pair in pool.blocked_pairs {
+    (is_same_entity(pair.0, first) and is_same_entity(pair.1, second))
+      or (is_same_entity(pair.0, second) and is_same_entity(pair.1, first))
+  }
+}
+
+pub spec fn is_same_entity(first: Entity, second: Entity) -> Bool {
+  plain_spelling(first) == plain_spelling(second)
+}
+
+// A name with every space, tab, carriage return and line feed left out, and A to Z read as a to z.
+pub spec fn plain_spelling(entity: Entity) -> [u8] {
+  Text(entity).bytes
+    .filter(byte => byte != ' ' and byte != '\t' and byte != '\r' and byte != '\n')
+    .map(byte => if 'A' <= byte <= 'Z' { u8(byte - 'A' + 'a') } else { byte })
 }
 
 pub spec fn wanted_balance(participant: Participant) -> Int {

@@ -97,3 +97,33 @@ test "a pair may spell one entity in two ways, but ids are compared exactly" {
   expect plan.instructions == [pay("OPS", "HQ", 20)] and plan.balances["HQ"] == 1_020
   expect plan.held_back.values() == [blocked("ops", "HQ", 10)]
 }
+
+// Whether blocking the one name holds back an account of the other.
+fn are_matched(listed: Entity, held: Entity) -> Bool {
+  var pool = headed_by("Parent")
+  pool.block("Parent", listed)
+  pool.add("A", zeroed(held, 1))
+  pool.sweep().held_back.has("A")
+}
+
+// This reaches the form feed, the vertical tab, and each of Unicode's other spaces.
+test "just four characters are left out of a name" {
+  characters = List.filled_by(0x10000, code => u32(code)).filter_map(code => Char.of(code))
+  ignored = characters.filter(each => are_matched("ab", Entity("a{each}b")))
+  expect ignored == ['\t', '\n', '\r', ' ']
+}
+
+test "of the first 256 characters, only A to Z are taken for others" {
+  characters = List.filled_by(256, code => Char(u8(code))).filter(each => not is_blank(each))
+  for first in characters {
+    matches = characters.filter(second => are_matched(Entity("{first}"), Entity("{second}")))
+    expect matches == characters.filter(second => first.lower_ascii() == second.lower_ascii())
+  }
+}
+
+fn is_blank(character: Char) -> Bool { character is ' ' | '\t' | '\r' | '\n' }
+
+test "a name that's all blanks is the same as an empty one, and no other" {
+  expect are_matched("", " \t") and are_matched("\r\n", "")
+  expect not are_matched(" ", "a") and not are_matched("a", " ")
+}
