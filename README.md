@@ -45,10 +45,19 @@ That's demo/main.stet, and it prints:
 | `pool.sweep()` | Returns the plan | `:overdrawn(ids)`, or `:header_out_of_range` if the header's new balance doesn't fit in an Int |
 
 - Amounts are Ints, in the minor units of one currency. Use a pool for each currency.
-- Ids and entities are compared exactly, so spell an entity the same way in `add` and `block`.
+- Account ids are compared exactly. Entities are compared as the next section says.
 - Instructions that pay the header come first, and then those that it pays, each in the order that the accounts were added. An account gets at most one, and none if it's at its target.
 - A sweep is held back whole, as `:blocked_pair` or `:target_below_zero`.
 - If a participant starts negative and no permitted sweep covers it, there's no plan, and `:overdrawn` names every such account. Leave those out of the pool, or opt out.
+
+## Naming entities
+Two names are the same entity if they're equal once every space, tab, carriage return and line feed is left out, and the letters A to Z are read as a to z. So a pair that names "Acme Trust" also blocks "ACME TRUST " and "AcmeTrust". That goes for the header's entity, each participant's and both names of a pair, whether you block it before or after you add the account.
+
+**Nothing else is ignored.** Punctuation, extra words, other kinds of space (such as a no-break space), accents and the case of other letters all make a different entity, which is swept with no warning. "Acme Trust" doesn't block "Acme-Trust" or "Acme Trust Ltd", and "Société" doesn't block "SOCIÉTÉ". **So use company codes in place of names,** both for your accounts and on your list.
+
+Two real entities whose names differ only in spacing, or in the case of A to Z, are taken for one. That can only bar more sweeps, and you're told of those.
+
+A pool gives every name back as you spelled it. `==` on an `Entity`, and `pool.blocked_pairs.has`, compare those spellings exactly, so they don't tell you whether a sweep is blocked.
 
 ## Opting out
 To lift a default, import `OptOut` too, and set `allow_negative`, `allow_blocked_pairs` or both:
@@ -68,6 +77,7 @@ If you keep sweeps.stet among your own source, as a plain module or a trusted fo
 For every pool, with or without the opt-out:
 - The total of all balances after the sweeps equals the total before.
 - No participant ends negative unless you set `allow_negative`, and no instruction joins a blocked pair unless you set `allow_blocked_pairs`.
+- A sweep is held back as blocked only if its two entities are a pair on your list. Here and above, names are matched just as "Naming entities" says.
 - A participant that isn't listed as held back ends at exactly zero, or exactly its target.
 - Each instruction moves a positive amount between the header and a participant, and paying them all leaves exactly the plan's balances.
 - A sweep that's held back is the one that the rule called for. Its reason is true and wasn't lifted, and that participant's balance is unchanged. If both reasons apply, it's listed as blocked.
@@ -83,7 +93,7 @@ The compiler also checks that the package's planner can be reached only through 
 
 ## Where the proofs stop
 - They're about the plan as it's returned. A `Plan` is plain data, so neither they nor the ban stop your program from editing one, or from paying a held-back instruction.
-- They take the balances, entities and pairs as you give them. A pair that's spelled differently from the account's entity blocks nothing.
+- They take the balances, entities and pairs as you give them. A pair doesn't block an account whose entity differs from it by more than spacing and the case of A to Z.
 - A pair is tested against the two ends of each instruction, so cash can pass between two blocked participants by way of the header.
 - Only the header's final balance is known to fit in an Int. Its running balance, partway through the instructions, may not.
 - They say nothing about time, or running out of memory.
@@ -91,6 +101,7 @@ The compiler also checks that the package's planner can be reached only through 
 Nothing above rests on a check at run time.
 
 ## What's only tested
+- That changing only the spacing of names, or the case of A to Z in them, never changes the plan or the refusal.
 - The wording of the messages.
 - That leaving out the overdrawn accounts gets a plan, on pools whose amounts are too small to put the header out of range.
 - That each ban stops an importer's build from calling `sweep_with_opt_out`, and still lets it call `sweep` (test/ban.sh).

@@ -13,8 +13,11 @@ import maps
 // to lift nothing. test/routes.sh has the claims about what may lead to those two.
 claim never uses Pool.build_plan except [Pool.sweep, Pool.sweep_with_opt_out]
 
-// Both are compared exactly as they're spelled.
+// An id is compared exactly as it's spelled.
 pub type AccountId = distinct Text
+
+// A legal entity's name, kept as it was given. `==` compares spellings, so it can't tell whether
+// two names are the same entity. They are if they have the same `key`.
 pub type Entity = distinct Text
 
 // Balances, targets and amounts are all in the minor units of the pool's one currency.
@@ -178,6 +181,7 @@ fn Pool.build_plan(self, opt_out: OptOut) -> Plan fails Refusal {
   claim if fails refusal { explains_refusal(self, opt_out, refusal) }
   claim if fails :overdrawn(ids) { start_negative(self, ids) }
 
+  barred = @keys_blocked_with(@header.entity)
   var collections = List<Instruction>(), fundings = List<Instruction>()
   var balances = Map<AccountId, Int>(), held_back = Map<AccountId, HeldBack>()
 
@@ -254,7 +258,7 @@ fn Pool.build_plan(self, opt_out: OptOut) -> Plan fails Refusal {
       Instruction { from: @header.id, to: id, amount: -excess }
     }
 
-    if @reason_to_hold(participant, opt_out) is some(reason) {
+    if reason_to_hold(participant, barred, opt_out) is some(reason) {
       held_back[id] = HeldBack { instruction, reason }
       continue
     }
@@ -285,8 +289,8 @@ fn negative_accounts(balances: Map<AccountId, Int>) -> List<AccountId> {
   balances.filter_map((id, balance) => if balance < 0 { id } else { none })
 }
 
-fn Pool.reason_to_hold(self, participant: Participant, opt_out: OptOut) -> Reason? {
-  if not opt_out.allow_blocked_pairs and @is_blocked(participant.entity, @header.entity) {
+fn reason_to_hold(participant: Participant, barred: Set<EntityKey>, opt_out: OptOut) -> Reason? {
+  if not opt_out.allow_blocked_pairs and barred.has(participant.entity.key()) {
     return :blocked_pair
   }
 
@@ -294,8 +298,42 @@ fn Pool.reason_to_hold(self, participant: Participant, opt_out: OptOut) -> Reaso
   none
 }
 
-fn Pool.is_blocked(self, first: Entity, second: Entity) -> Bool {
-  @blocked_pairs.has((first, second)) or @blocked_pairs.has((second, first))
+// The entities that the list pairs with this one, in either order.
+fn Pool.keys_blocked_with(self, entity: Entity) -> Set<EntityKey> {
+  claim every key: EntityKey, other: Entity {
+    if key.bytes == plain_spelling(other) { result.has(key) == is_listed(self, other, entity) }
+  }
+
+  key = entity.key()
+  var blocked = Set<EntityKey>()
+  for (first, second) in @blocked_pairs {
+    // `blocked` has the other end of each pair that's done and that names this entity.
+    invariant every other: EntityKey {
+      blocked.has(other) == any pair in @blocked_pairs {
+        ends = (plain_spelling(pair.0), plain_spelling(pair.1))
+        not _rest.has(pair)
+          and (ends == (key.bytes, other.bytes) or ends == (other.bytes, key.bytes))
+      }
+    }
+
+    first_key = first.key()
+    second_key = second.key()
+    if first_key == key { blocked.add(second_key) }
+    if second_key == key { blocked.add(first_key) }
+  }
+
+  blocked
+}
+
+// What every spelling of one entity has in common.
+type EntityKey { bytes: List<u8> }
+
+fn Entity.key(self) -> EntityKey {
+  claim result.bytes == plain_spelling(self)
+
+  // This isn't `is_space`, which would leave out a form feed too.
+  kept = Text(self).bytes.filter(byte => byte is not ' ' | '\t' | '\r' | '\n')
+  EntityKey { bytes: kept.lower_ascii() }
 }
 
 fn Rule.target(self) -> Int {

@@ -1,5 +1,5 @@
 // Sweeps a million accounts against 100,000 blocked pairs, which would never finish if the work
-// grew with their product.
+// grew with their product. The accounts spell their entities as a bank's file might.
 import sweeps { AccountId, Entity, Header, Participant, Pool }
 
 const account_count = 1_000_000
@@ -9,7 +9,7 @@ fn main() {
   var pool = Pool(Header { id: "HQ", entity: "Parent", balance: 0 })
   for n in 0..entity_count by 2 { pool.block("Parent", Entity("entity {n}")) }
   for n in 0..account_count {
-    entity = Entity("entity {n % entity_count}")
+    entity = Entity("ENTITY {n % entity_count}".pad_end(35))
     pool.add(AccountId("account {n}"), Participant { entity, balance: 350, rule: :threshold(100) })
   }
 
