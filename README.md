@@ -78,6 +78,7 @@ For every pool, with or without the opt-out:
 - The total of all balances after the sweeps equals the total before.
 - No participant ends negative unless you set `allow_negative`, and no instruction joins a blocked pair unless you set `allow_blocked_pairs`.
 - A sweep is held back as blocked only if its two entities are a pair on your list. Here and above, names are matched just as "Naming entities" says.
+- Changing only the spacing of entities' names, or the case of A to Z in them, changes no instruction, balance, held-back sweep or refusal.
 - A participant that isn't listed as held back ends at exactly zero, or exactly its target.
 - Each instruction moves a positive amount between the header and a participant, and paying them all leaves exactly the plan's balances.
 - A sweep that's held back is the one that the rule called for. Its reason is true and wasn't lifted, and that participant's balance is unchanged. If both reasons apply, it's listed as blocked.
@@ -101,7 +102,6 @@ The compiler also checks that the package's planner can be reached only through 
 Nothing above rests on a check at run time.
 
 ## What's only tested
-- That changing only the spacing of names, or the case of A to Z in them, never changes the plan or the refusal.
 - The wording of the messages.
 - That leaving out the overdrawn accounts gets a plan, on pools whose amounts are too small to put the header out of range.
 - That each ban stops an importer's build from calling `sweep_with_opt_out`, and still lets it call `sweep` (test/ban.sh).
