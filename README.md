@@ -106,6 +106,6 @@ Nothing above rests on a check at run time.
 - That leaving out the overdrawn accounts gets a plan, on pools whose amounts are too small to put the header out of range.
 - That each ban stops an importer's build from calling `sweep_with_opt_out`, and still lets it call `sweep` (test/ban.sh).
 - That a program can make every call, and ban the opt-out by name, whether it holds this as a package, a folder or a plain module (test/import.sh).
-- Size: test/large.stet fills and sweeps a pool of a million accounts and 100,000 blocked pairs, which took 0.7 s and 320 MB.
+- Size: test/large.stet fills and sweeps a pool of a million accounts and 100,000 blocked pairs, with the accounts' entities padded and in capitals, which took 0.9 s and 365 MB.
 
-tests/model.tests also compares whole plans with a plain model.
+tests/model.tests also compares whole plans with a plain model, on generated pools and spellings.

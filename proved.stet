@@ -90,6 +90,8 @@ proof fn same_routes(pool: Pool, other: Pool, opt_out: OptOut, ids: [AccountId])
     id => due_change(pool, opt_out, id) < 0,
     id => due_change(other, opt_out, id) < 0,
   )
+
+  // The same goes for the accounts that are due to be funded.
   filter_same(
     ids,
     id => due_change(pool, opt_out, id) > 0,
