@@ -7,20 +7,25 @@ None.
 1. No money appears or vanishes: the total after the sweeps is the total before, to the cent.
 2. Unless I opt out, no participant ends negative.
 3. Unless I opt out, no instruction joins a blocked pair, in either direction, however either name is spaced and whichever of its letters A to Z are capitals. A pair that I've blocked stays blocked.
-4. A participant whose sweep wasn't held back ends at exactly zero, or exactly its target.
+4. At every level, a participant whose own sweep wasn't held back ends at exactly zero, or exactly its target.
 5. Paying the instructions leaves exactly the balances that I was shown.
 6. Every sweep that's held back is listed with a true reason, and moves nothing.
 7. The option lifts only the default that I name, and I can ban it. Once I have, no other call lifts one.
 8. A refusal for overdrafts names every account that would end negative, and no other.
 9. Changing only the spacing of entity names, or the case of A to Z in them, never changes the plan or the refusal.
-10. A sweep is held back as blocked only if its two entities, by README.md's rule for names, are a pair on my list.
+10. A sweep is held back as blocked only if my list pairs its account's entity, by README.md's rule for names, with its parent's, or with that of the account above it that the reason names.
+11. Unless I allow negative participants, paying the instructions in order never has a participant pay more than it holds at that moment.
+12. Unless I allow blocked pairs, no account sweeps with its parent while its entity is blocked with that of any account above it.
+13. An account sweeps only with its parent, and once at most. Its parent never changes.
 
 ## Other rules
 - The header isn't a participant. It carries the group's net debt, with no limit of its own.
-- Cash that has reached the header is the header's, so a pair that doesn't name the header's entity holds nothing back.
+- Cash that has reached a sub-header or the header is that account's, so a pair between accounts in different branches holds nothing back.
 - A held-back sweep is listed as an ordinary `Instruction`, so that I can pay it by hand once it's approved.
-- Only the header's final balance has to fit in 64 bits. A pool isn't refused for its running balance.
-- A pool that has an uncovered overdraft is refused for that, even if the header's balance wouldn't fit either.
-- A sweep that's both blocked and aimed below zero is listed once, as blocked.
-- A pair that names one entity twice, even in two spellings, blocks sweeps between that entity's own accounts.
+- The final balances of the header and each sub-header have to fit in 64 bits, and so does each sweep, held back or not. A pool isn't refused for a running balance.
+- An account is refused when I add it if its own balance is too far from its target for 64 bits, even if children that I add later would bring its sweep within range.
+- A pool that has an uncovered overdraft is refused for that, even if a balance or a sweep wouldn't fit either.
+- A sub-header whose children leave it exactly at a target below zero has no sweep. It would still end negative, so the pool is refused as overdrawn unless I allow that.
+- A sweep that's held back is listed once, for the first reason that isn't lifted: blocked with its parent, blocked further above, or aimed below zero.
+- A pair that names one entity twice, even in two spellings, holds back each account of that entity that has another of them above it.
 - A blocked pair may name entities that have no account in the pool, so one list can serve a whole group.
