@@ -26,33 +26,60 @@ pub type Rule = zero_balance | threshold(Int)
 pub data Header { id: AccountId, entity: Entity, balance: Int }
 pub data Participant { entity: Entity, balance: Int, rule: Rule }
 
+// The header's children are at level 1.
+const deepest_level = 10
+
+// Where an account is in the pool.
+pub data Place { parent: AccountId, level: Int }
+
 // One evening's balances, before any sweep.
 pub type Pool {
   pub readonly header: Header,
   pub readonly participants: Map<AccountId, Participant>,
   pub readonly blocked_pairs: Set<(Entity, Entity)>,
+
+  // This leaves out the header's own children, so that a pool with no sub-header pays nothing for
+  // it.
+  pub readonly nested: Map<AccountId, Place>,
 }
   claim not @participants.has(@header.id)
   claim every _, participant in @participants { participant.sweep_fits() }
 
-  // A sweep that's barred stays barred: no method takes back a pair, or moves an account to another
-  // entity. Either would lift a default without the opt-out.
+  // An account comes after its parent, and is one level below it.
+  claim every id, place in @nested {
+    @participants.position(id) is some(position)
+      and @participants.position(place.parent) is some(parent_position)
+      and parent_position < position
+      and place.level - 1 == (@nested.get(place.parent)?.level else 1)
+      and 2 <= place.level <= deepest_level
+  }
+
+  // A sweep that's barred stays barred: no method takes back a pair, or gives an account another
+  // entity or parent. Each would lift a default without the opt-out.
   claim every method {
     (every pair in old @blocked_pairs { @blocked_pairs.has(pair) })
       and @header.entity == old @header.entity
       and every id, participant in @participants {
         (old @participants).get(id) is none
-          or (old @participants).get(id)?.entity == participant.entity
+          or ((old @participants).get(id)?.entity == participant.entity
+            and (old @nested).get(id) == @nested.get(id))
       }
   }
 
-pub type BadAccount = duplicate(AccountId) | sweep_too_large(AccountId)
+// Each case names the account that was being added.
+pub type BadAccount =
+  | duplicate(AccountId)
+  | sweep_too_large(AccountId)
+  | unknown_parent(AccountId)
+  | too_deep(AccountId)
 
 BadAccount is Shown {
   fn text(self) -> Text {
     match self {
       :duplicate(id) => "account {id} is already in the pool"
       :sweep_too_large(id) => "the sweep for account {id} doesn't fit in 64 bits"
+      :unknown_parent(id) => "the parent of account {id} isn't in the pool"
+      :too_deep(id) => "account {id} would be more than {deepest_level} levels below the header"
     }
   }
 }
@@ -61,28 +88,46 @@ pub fn Pool.new(take header: Header) -> Pool {
   claim result.header == old header and result.participants.is_empty()
   claim result.blocked_pairs.is_empty()
 
-  Pool { header, participants: Map(), blocked_pairs: Set() }
+  Pool { header, participants: Map(), blocked_pairs: Set(), nested: Map() }
 }
 
-// Adds a participant. A second balance for one account is refused, since either could be wrong.
-pub fn Pool.add(edit self, id: AccountId, participant: Participant) fails BadAccount {
-  claim fails == (id == @header.id or (old @participants).has(id) or not participant.sweep_fits())
-  claim if fails problem {
-    is_taken = id == @header.id or @participants.has(id)
-    problem == if is_taken { BadAccount.duplicate(id) } else { :sweep_too_large(id) }
-  }
+// Adds a participant under the header, or under a parent that's already in the pool. A second
+// balance for one account is refused, since either could be wrong.
+pub fn Pool.add(edit self, id: AccountId, participant: Participant, parent: AccountId? = none)
+    fails BadAccount {
+  spec fault = fault_in(old self, id, participant, parent else old @header.id)
 
+  claim fails == (fault is not none)
+  claim if fails problem { fault == problem }
   claim if succeeds { @participants.get(id) == participant } else { identical(self, old self) }
+  claim if succeeds { parent_in(self, id) == (parent else @header.id) }
   claim if succeeds { @participants.keys() == (old @participants).keys() + [id] }
   claim every other: AccountId {
-    other == id or @participants.get(other) == (old @participants).get(other)
+    other == id
+      or (@participants.get(other) == (old @participants).get(other)
+        and @nested.get(other) == (old @nested).get(other))
   }
 
-  claim identical(self, Pool { ..old self, participants: @participants })
+  claim identical(self, Pool { ..old self, participants: @participants, nested: @nested })
 
   if id == @header.id or @participants.has(id) { fail :duplicate(id) }
   if not participant.sweep_fits() { fail :sweep_too_large(id) }
+  if parent is some(sub_header) and sub_header != @header.id {
+    if not @participants.has(sub_header) { fail :unknown_parent(id) }
+    level = (@nested.get(sub_header)?.level else 1) + 1
+    if level > deepest_level { fail :too_deep(id) }
+    @nested[id] = Place { parent: sub_header, level }
+  }
+
   @participants[id] = participant
+}
+
+// The account that a participant sweeps with. It's none for the header, or an id that's unknown.
+pub fn Pool.parent_of(self, id: AccountId) -> AccountId? {
+  claim if @participants.has(id) { result == parent_in(self, id) } else { result is none }
+
+  if not @participants.has(id) { return none }
+  @nested.get(id)?.parent else @header.id
 }
 
 // Bars sweeps between two legal entities, in both directions.
@@ -526,6 +571,28 @@ pub spec fn due_balance(pool: Pool, opt_out: OptOut, participant: Participant) -
     not opt_out.allow_blocked_pairs and is_listed(pool, participant.entity, pool.header.entity)
   is_too_low = not opt_out.allow_negative and wanted_balance(participant) < 0
   if is_barred or is_too_low { participant.balance } else { wanted_balance(participant) }
+}
+
+// Why an account can't be added under this parent: the first of the faults that it has.
+pub spec fn fault_in(
+  pool: Pool,
+  id: AccountId,
+  participant: Participant,
+  parent: AccountId,
+) -> BadAccount? {
+  if id == pool.header.id or pool.participants.has(id) { return :duplicate(id) }
+  if not participant.sweep_fits() { return :sweep_too_large(id) }
+  if parent != pool.header.id and not pool.participants.has(parent) { return :unknown_parent(id) }
+  if level_of(pool, parent) >= 10 { return :too_deep(id) }
+  none
+}
+
+pub spec fn parent_in(pool: Pool, id: AccountId) -> AccountId {
+  pool.nested.get(id)?.parent else pool.header.id
+}
+
+pub spec fn level_of(pool: Pool, id: AccountId) -> Int {
+  if id == pool.header.id { 0 } else { pool.nested.get(id)?.level else 1 }
 }
 
 pub spec fn entity_of(pool: Pool, id: AccountId) -> Entity? {

@@ -201,6 +201,8 @@ test "either opt-out gets a plan for a blocked overdraft" {
 test "a failure or a reason says what's wrong" {
   expect "{BadAccount.duplicate("A")}" == "account A is already in the pool"
   expect "{BadAccount.sweep_too_large("A")}" == "the sweep for account A doesn't fit in 64 bits"
+  expect "{BadAccount.unknown_parent("A")}" == "the parent of account A isn't in the pool"
+  expect "{BadAccount.too_deep("A")}" == "account A would be more than 10 levels below the header"
   expect "{Reason.target_below_zero}" == "the participant's target is below zero"
   expect "{Refusal.overdrawn(["A", "B"])}"
     == `no permitted sweep covers these overdrawn accounts: ["A", "B"]`
