@@ -141,7 +141,7 @@ pub fn Pool.block(edit self, first: Entity, second: Entity) {
   @blocked_pairs.add((first, second))
 }
 
-// The amount is always above zero, and one end is always the header.
+// The amount is always above zero, and one end is always the other's parent.
 pub data Instruction { from: AccountId, to: AccountId, amount: Int }
 
 pub type Reason = blocked_pair | target_below_zero
@@ -159,7 +159,8 @@ Reason is Shown {
 pub data HeldBack { instruction: Instruction, reason: Reason }
 
 pub data Plan {
-  // Those that pay the header come first, so that it has the cash before it funds anyone.
+  // Payments to a parent come first, deepest level first, and then payments from one. So an account
+  // has all its cash before it pays any.
   instructions: List<Instruction>,
 
   // What the instructions leave in every account, including the header.
@@ -169,14 +170,16 @@ pub data Plan {
   held_back: Map<AccountId, HeldBack>,
 }
 
-// `overdrawn` names each participant that starts negative and that no permitted sweep would cover.
+// `overdrawn` names each participant that the permitted sweeps would leave negative.
+// `header_out_of_range` covers a sub-header too.
 pub type Refusal = overdrawn(List<AccountId>) | header_out_of_range
 
 Refusal is Shown {
   fn text(self) -> Text {
     match self {
       :overdrawn(ids) => "no permitted sweep covers these overdrawn accounts: {ids}"
-      :header_out_of_range => "the header's balance after the sweeps doesn't fit in 64 bits"
+      :header_out_of_range =>
+        "the header's final balance, or a sub-header's balance or sweep, doesn't fit in 64 bits"
     }
   }
 }
@@ -226,148 +229,155 @@ fn Pool.build_plan(self, opt_out: OptOut) -> Plan fails Refusal {
   claim if fails refusal { explains_refusal(self, opt_out, refusal) }
   claim if fails :overdrawn(ids) { start_negative(self, ids) }
 
-  barred = @keys_blocked_with(@header.entity)
-  var collections = List<Instruction>(), fundings = List<Instruction>()
-  var balances = Map<AccountId, Int>(), held_back = Map<AccountId, HeldBack>()
-
-  // This is wide, so that the order of the accounts can't decide whether the header's balance fits.
-  var header_balance = i128(@header.balance)
-  for id, participant in @participants {
-    // `balances` has just the participants that are done.
-    invariant every key: AccountId {
-      balances.has(key) == (@participants.has(key) and not _rest.has(key))
-    }
-
-    // It has them in the order that they were added.
-    invariant balances.keys() + _rest.entry_list().map(entry => entry.key) == @participants.keys()
-
-    // The total is kept.
-    invariant header_balance
-        + maps.sum(balances, balance => balance)
-        + _rest.entry_list().sum(entry => entry.value.balance)
-      == @header.balance + maps.sum(@participants, each => each.balance)
-
-    // The instructions so far account for every change.
-    invariant header_balance
-      == @header.balance + net_inflow(collections, @header.id) + net_inflow(fundings, @header.id)
-    invariant every key, each in @participants {
-      (balances.get(key) else each.balance)
-        == each.balance + net_inflow(collections, key) + net_inflow(fundings, key)
-    }
-
-    // The balances are those that are due, so a refusal is never needless.
-    invariant every key, balance in balances {
-      @participants.get(key) is some(each) and balance == due_balance(self, opt_out, each)
-    }
-
-    invariant header_balance + _rest.entry_list()
-        .sum(entry => entry.value.balance - due_balance(self, opt_out, entry.value))
-      == @header.balance + @participants.entry_list()
-        .sum(entry => entry.value.balance - due_balance(self, opt_out, entry.value))
-
-    // Each participant that's done is either held back and untouched, or at its target.
-    invariant every key, held in held_back { is_explained(self, opt_out, key, held) }
-    invariant every key, _ in held_back {
-      balances.has(key) and balances.get(key) == @participants.get(key)?.balance
-    }
-
-    invariant every key, each in @participants {
-      _rest.has(key) or held_back.has(key) or balances.get(key) == wanted_balance(each)
-    }
-
-    // Each participant that's done has one instruction if it was swept, and the rest have none.
-    invariant every key, each in @participants {
-      stays_put = _rest.has(key) or held_back.has(key) or each.balance == wanted_balance(each)
-      times_named(collections, key) + times_named(fundings, key) == if stays_put { 0 } else { 1 }
-    }
-
-    // Both lists follow the order of the participants that are done.
-    invariant collections.map(each => (each.from, each.to))
-      == collection_routes(self, opt_out, balances.keys())
-    invariant fundings.map(each => (each.from, each.to))
-      == funding_routes(self, opt_out, balances.keys())
-
-    spec done = balances.keys()
-    proof routes_grow(self, opt_out, done, id)
-    prove due_change(self, opt_out, id)
-      == due_balance(self, opt_out, participant) - participant.balance
-
-    balances[id] = participant.balance
-    prove balances.keys() == done + [id]
-    excess = Int(participant.excess())
-    if excess == 0 { continue }
-
-    instruction = if excess > 0 {
-      Instruction { from: id, to: @header.id, amount: excess }
-    } else {
-      Instruction { from: @header.id, to: id, amount: -excess }
-    }
-
-    if reason_to_hold(participant, barred, opt_out) is some(reason) {
-      held_back[id] = HeldBack { instruction, reason }
-      continue
-    }
-
-    if excess > 0 { collections.push(instruction) } else { fundings.push(instruction) }
-    balances[id] -= excess
-    header_balance += excess
-    prove balances.keys() == done + [id]
-  }
-
+  links = @links()
+  reasons = @reasons_to_hold(links, opt_out)
+  excesses = @excesses(links, reasons)
   if not opt_out.allow_negative {
-    overdrawn = negative_accounts(balances)
-    proof filter_same(
-      @participants.keys(),
-      key => (balances.get(key) else 0) < 0,
-      key => would_end_negative(self, opt_out, key),
-    )
+    overdrawn = @overdrawn_accounts(reasons, excesses)
     if not overdrawn.is_empty() { fail :overdrawn(overdrawn) }
   }
 
-  balances[@header.id] = Int.of(header_balance) else fail :header_out_of_range
-  Plan { instructions: collections + fundings, balances, held_back }
-}
-
-fn negative_accounts(balances: Map<AccountId, Int>) -> List<AccountId> {
-  claim result == balances.keys().filter(id => (balances.get(id) else 0) < 0)
-
-  balances.filter_map((id, balance) => if balance < 0 { id } else { none })
-}
-
-fn reason_to_hold(participant: Participant, barred: Set<EntityKey>, opt_out: OptOut) -> Reason? {
-  if not opt_out.allow_blocked_pairs and barred.has(participant.entity.key()) {
-    return :blocked_pair
+  var balances = Map<AccountId, Int>(), held_back = Map<AccountId, HeldBack>()
+  var payments = List<Int>()
+  for at, link in links {
+    id = @participants.key_at(at)
+    if excesses[at].abs() > Int.max_value() { fail :header_out_of_range }
+    excess = Int(excesses[at])
+    balance = final_balance(@participants.value_at(at), reasons[at], excess)
+    balances[id] = Int.of(balance) else fail :header_out_of_range
+    payments.push(if reasons[at] is none { excess } else { 0 })
+    if excess != 0 and reasons[at] is some(reason) {
+      held_back[id] = HeldBack { instruction: @instruction(at, link, excess), reason }
+    }
   }
 
-  if not opt_out.allow_negative and participant.rule.target() < 0 { return :target_below_zero }
-  none
+  balances[@header.id] = Int.of(excesses[links.size]) else fail :header_out_of_range
+  Plan { instructions: @instructions(links, payments), balances, held_back }
 }
 
-// The entities that the list pairs with this one, in either order.
-fn Pool.keys_blocked_with(self, entity: Entity) -> Set<EntityKey> {
-  claim every key: EntityKey, other: Entity {
-    if key.bytes == plain_spelling(other) { result.has(key) == is_listed(self, other, entity) }
+// The planner knows each participant by its position in the order that they were added. The header
+// takes the position after the last.
+fn Pool.id_at(self, at: Int) -> read AccountId {
+  if at == @participants.size { @header.id } else { @participants.key_at(at) }
+}
+
+// A participant's `Place`, with its parent's position for the id.
+type Link { parent: Int, level: Int }
+
+fn Pool.links(self) -> List<Link> {
+  var links = List.filled(@participants.size, Link { parent: @participants.size, level: 1 })
+  for id, place in @nested {
+    at = @participants.position(id) else never
+    parent = @participants.position(place.parent) else never
+    links[at] = Link { parent, level: place.level }
   }
 
-  key = entity.key()
-  var blocked = Set<EntityKey>()
-  for (first, second) in @blocked_pairs {
-    // `blocked` has the other end of each pair that's done and that names this entity.
-    invariant every other: EntityKey {
-      blocked.has(other) == any pair in @blocked_pairs {
-        ends = (plain_spelling(pair.0), plain_spelling(pair.1))
-        not _rest.has(pair)
-          and (ends == (key.bytes, other.bytes) or ends == (other.bytes, key.bytes))
+  links
+}
+
+// Why each participant's sweep would be held back, if it has one.
+fn Pool.reasons_to_hold(self, links: [Link], opt_out: OptOut) -> List<Reason?> {
+  var reasons: List<Reason?> = if opt_out.allow_blocked_pairs {
+    List.filled(links.size, none)
+  } else {
+    @blocks(links)
+  }
+
+  for at in 0..links.size {
+    is_too_low = not opt_out.allow_negative and @participants.value_at(at).rule.target() < 0
+    if is_too_low and reasons[at] is none { reasons[at] = :target_below_zero }
+  }
+
+  reasons
+}
+
+// How the list blocks each participant, if it does.
+fn Pool.blocks(self, links: [Link]) -> List<Reason?> {
+  blocklist = Blocklist(@blocked_pairs)
+  var numbers = @participants.map((_, participant) => blocklist.number_of(participant.entity))
+  numbers.push(blocklist.number_of(@header.entity))
+  List.filled_by(links.size, at => {
+    if blocklist.has(numbers[at], numbers[links[at].parent]) { Reason.blocked_pair } else { none }
+  })
+}
+
+// What each account holds over its target once its children's sweeps are paid. A shortfall is
+// negative. The header has no target, so the last of these is its final balance.
+//
+// They're wide, so that the order of the accounts can't decide whether one fits.
+fn Pool.excesses(self, links: [Link], reasons: [Reason?]) -> List<i128> {
+  var excesses = @participants.map((_, participant) => participant.excess())
+  excesses.push(@header.balance)
+
+  // Children come after their parent, so each account is settled by the time that it's reached.
+  for at in reverse 0..links.size {
+    if reasons[at] is none { excesses[links[at].parent] += excesses[at] }
+  }
+
+  excesses
+}
+
+fn Pool.overdrawn_accounts(self, reasons: [Reason?], excesses: [i128]) -> List<AccountId> {
+  var overdrawn = List<AccountId>()
+  for at, reason in reasons {
+    if final_balance(@participants.value_at(at), reason, excesses[at]) < 0 {
+      overdrawn.push(@participants.key_at(at))
+    }
+  }
+
+  overdrawn
+}
+
+// A participant whose sweep is held back keeps its excess.
+fn final_balance(participant: Participant, reason: Reason?, excess: i128) -> i128 {
+  participant.rule.target() + if reason is none { 0 } else { excess }
+}
+
+// Puts each participant's payment to its parent in order. One from its parent is negative.
+fn Pool.instructions(self, links: [Link], payments: [Int]) -> List<Instruction> {
+  var instructions = List<Instruction>()
+
+  // Each level pays its parents in a round of its own, and one more round funds every level.
+  for round in 0..deepest_level + 1 {
+    for at, payment in payments {
+      own_round = if payment > 0 { deepest_level - links[at].level } else { deepest_level }
+      if payment != 0 and own_round == round {
+        instructions.push(@instruction(at, links[at], payment))
       }
     }
-
-    first_key = first.key()
-    second_key = second.key()
-    if first_key == key { blocked.add(second_key) }
-    if second_key == key { blocked.add(first_key) }
   }
 
-  blocked
+  instructions
+}
+
+fn Pool.instruction(self, at: Int, link: Link, excess: Int) -> Instruction {
+  if excess > 0 {
+    Instruction { from: @id_at(at), to: @id_at(link.parent), amount: excess }
+  } else {
+    Instruction { from: @id_at(link.parent), to: @id_at(at), amount: -excess }
+  }
+}
+
+// The blocked pairs, with a number for each entity that they name. An account's entity is then read
+// once, however many others it's tested against.
+type Blocklist { numbers: Map<EntityKey, Int>, pairs: Set<(Int, Int)> }
+
+fn Blocklist.new(blocked_pairs: Set<(Entity, Entity)>) -> Blocklist {
+  var numbers = Map<EntityKey, Int>(), pairs = Set<(Int, Int)>()
+  for (first, second) in blocked_pairs {
+    first_number = numbers.get_or_insert(first.key(), numbers.size)
+    second_number = numbers.get_or_insert(second.key(), numbers.size)
+    pairs.add((min(first_number, second_number), max(first_number, second_number)))
+  }
+
+  Blocklist { numbers, pairs }
+}
+
+// It's none for an entity that no pair names.
+fn Blocklist.number_of(self, entity: Entity) -> Int? { @numbers.get(entity.key()) }
+
+fn Blocklist.has(self, first: Int?, second: Int?) -> Bool {
+  first is some(one) and second is some(other) and @pairs.has((min(one, other), max(one, other)))
 }
 
 // What every spelling of one entity has in common.
@@ -478,16 +488,6 @@ pub spec fn funding_routes(
   opaque
 
   ids.filter(id => due_change(pool, opt_out, id) > 0).map(id => (pool.header.id, id))
-}
-
-// One more account adds at most its own route, at the end.
-proof fn routes_grow(pool: Pool, opt_out: OptOut, ids: [AccountId], id: AccountId) {
-  spec change = due_change(pool, opt_out, id)
-
-  claim collection_routes(pool, opt_out, ids + [id])
-    == collection_routes(pool, opt_out, ids) + if change < 0 { [(id, pool.header.id)] } else { [] }
-  claim funding_routes(pool, opt_out, ids + [id])
-    == funding_routes(pool, opt_out, ids) + if change > 0 { [(pool.header.id, id)] } else { [] }
 }
 
 pub spec fn joins_no_blocked_pair(pool: Pool, plan: Plan) -> Bool {

@@ -207,5 +207,5 @@ test "a failure or a reason says what's wrong" {
   expect "{Refusal.overdrawn(["A", "B"])}"
     == `no permitted sweep covers these overdrawn accounts: ["A", "B"]`
   expect "{Refusal.header_out_of_range}"
-    == "the header's balance after the sweeps doesn't fit in 64 bits"
+    == "the header's final balance, or a sub-header's balance or sweep, doesn't fit in 64 bits"
 }

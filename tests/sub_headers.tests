@@ -1,5 +1,6 @@
 // Pools whose accounts sweep through sub-headers, as an importer sees them.
-import sweeps { AccountId, Entity, Header, Participant, Pool, Rule }
+import sweeps { AccountId, Entity, Header, HeldBack, Instruction, OptOut, Participant, Pool }
+import sweeps { Reason, Rule }
 
 fn headquarters(balance: Int = 1_000) -> Pool { Pool(Header { id: "HQ", entity: "HQ", balance }) }
 
@@ -14,6 +15,14 @@ fn open(
   rule: Rule = if target is some(amount) { :threshold(amount) } else { :zero_balance }
   pool.add(id, Participant { entity: Entity(Text(id)), balance, rule }, parent: under)
 }
+
+fn pay(amount: Int, from: AccountId, to: AccountId) -> Instruction {
+  Instruction { from, to, amount }
+}
+
+fn held(instruction: Instruction, reason: Reason) -> HeldBack { HeldBack { instruction, reason } }
+
+const allow_negative = OptOut { allow_negative: true }
 
 fn germany(sales: Int = 400) -> Pool {
   var pool = headquarters()
@@ -60,4 +69,127 @@ test "a duplicate or a sweep that's too large is reported before a bad parent" {
   expect open(edit pool, "L1", 1, under) fails :duplicate("L1")
   expect open(edit pool, "X", Int.min_value(), under) fails :sweep_too_large("X")
   expect pool == ten_levels()
+}
+
+test "a sub-header sweeps what its children leave it, and funds them afterward" {
+  plan = germany().sweep()
+  expect plan.instructions
+    == [pay(400, "SALES", "DE"), pay(150, "DE", "HQ"), pay(300, "DE", "PAYROLL")]
+  expect plan.balances.keys() == ["DE", "SALES", "PAYROLL", "HQ"]
+  expect plan.balances.values() == [0, 0, 200, 1_150] and plan.held_back.is_empty()
+}
+
+test "payments to a parent go deepest first, and payments from one in the order added" {
+  var pool = headquarters()
+  open(edit pool, "UK", 70)
+  open(edit pool, "EU", 0, target: 100)
+  open(edit pool, "DE", 10, under: "EU")
+  open(edit pool, "FR", -500, under: "EU")
+  open(edit pool, "SHOP", 25, under: "DE")
+  open(edit pool, "IT", 5, under: "EU")
+  open(edit pool, "US", -40)
+
+  plan = pool.sweep()
+  expect plan.instructions == [
+    pay(25, "SHOP", "DE"),
+    pay(35, "DE", "EU"),
+    pay(5, "IT", "EU"),
+    pay(70, "UK", "HQ"),
+    pay(560, "HQ", "EU"),
+    pay(500, "EU", "FR"),
+    pay(40, "HQ", "US"),
+  ]
+  expect plan.balances.values() == [0, 100, 0, 0, 0, 0, 0, 470]
+}
+
+test "cash climbs all ten levels" {
+  plan = ten_levels().sweep()
+  expect plan.instructions == List.filled_by(10, n => pay(n + 1, level(10 - n), level(9 - n)))
+  expect plan.balances["HQ"] == 1_010
+}
+
+fn blocked_germany(sales: Int) -> Pool {
+  var pool = germany(sales)
+  pool.block("DE", "HQ")
+  pool
+}
+
+test "a sub-header that's held back still sweeps with its children" {
+  plan = blocked_germany(sales: 400).sweep()
+  expect plan.instructions == [pay(400, "SALES", "DE"), pay(300, "DE", "PAYROLL")]
+  expect plan.held_back.values() == [held(pay(150, "DE", "HQ"), :blocked_pair)]
+  expect plan.balances["DE"] == 150 and plan.balances["HQ"] == 1_000
+}
+
+test "a blocked sub-header that its children leave at its target isn't listed" {
+  plan = blocked_germany(sales: 250).sweep()
+  expect plan.instructions == [pay(250, "SALES", "DE"), pay(300, "DE", "PAYROLL")]
+  expect plan.held_back.is_empty() and plan.balances["DE"] == 0
+}
+
+test "a blocked sub-header that its children overdraw is named, though it started in credit" {
+  pool = blocked_germany(sales: 200)
+  expect pool.sweep() fails :overdrawn(["DE"])
+
+  plan = pool.sweep_with_opt_out(allow_negative)
+  expect plan.instructions == [pay(200, "SALES", "DE"), pay(300, "DE", "PAYROLL")]
+  expect plan.held_back.values() == [held(pay(50, "HQ", "DE"), :blocked_pair)]
+  expect plan.balances["DE"] == -50
+}
+
+test "a sub-header that its children leave at a target below zero is overdrawn" {
+  var pool = headquarters()
+  open(edit pool, "DE", 10, target: -20)
+  open(edit pool, "A", -30, under: "DE")
+  expect pool.sweep() fails :overdrawn(["DE"])
+  expect pool.sweep_with_opt_out(allow_negative).instructions == [pay(30, "DE", "A")]
+}
+
+test "a pair across branches holds nothing back, and a low target holds just its own sweep" {
+  var pool = headquarters()
+  open(edit pool, "DE", 0, target: -20)
+  open(edit pool, "FR", 0)
+  open(edit pool, "A", 30, under: "DE")
+  open(edit pool, "B", -10, under: "FR")
+  pool.block("A", "B")
+
+  plan = pool.sweep()
+  expect plan.instructions == [pay(30, "A", "DE"), pay(10, "HQ", "FR"), pay(10, "FR", "B")]
+  expect plan.held_back.values() == [held(pay(50, "DE", "HQ"), :target_below_zero)]
+  expect plan.balances["DE"] == 30 and plan.balances["HQ"] == 990
+}
+
+const most = Int.max_value()
+
+test "a sub-header's sweep has to fit in 64 bits, but its running balance needn't" {
+  var pool = headquarters(-1_000)
+  open(edit pool, "DE", most)
+  open(edit pool, "A", 1, under: "DE")
+  expect pool.sweep() fails :header_out_of_range
+
+  open(edit pool, "B", -1, under: "DE")
+  plan = pool.sweep()
+  expect plan.instructions == [pay(1, "A", "DE"), pay(most, "DE", "HQ"), pay(1, "DE", "B")]
+  expect plan.balances["HQ"] == 9_223_372_036_854_774_807
+}
+
+test "a shortfall of 2^63 doesn't fit, held back or not, and an overdraft is reported first" {
+  var pool = headquarters()
+  open(edit pool, "DE", -most)
+  open(edit pool, "A", -1, under: "DE")
+  expect pool.sweep() fails :header_out_of_range
+
+  pool.block("DE", "HQ")
+  expect pool.sweep() fails :overdrawn(["DE"])
+  expect pool.sweep_with_opt_out(allow_negative) fails :header_out_of_range
+}
+
+test "a held-back sub-header's balance has to fit in 64 bits, even if its sweep does" {
+  var pool = headquarters()
+  open(edit pool, "DE", most, target: most)
+  open(edit pool, "A", 1, under: "DE")
+  expect pool.sweep().balances.values() == [most, 0, 1_001]
+
+  pool.block("DE", "HQ")
+  expect pool.sweep() fails :header_out_of_range
 }
