@@ -144,13 +144,16 @@ pub fn Pool.block(edit self, first: Entity, second: Entity) {
 // The amount is always above zero, and one end is always the other's parent.
 pub data Instruction { from: AccountId, to: AccountId, amount: Int }
 
-pub type Reason = blocked_pair | target_below_zero
+// `blocked_above` names the nearest account, above the parent, whose entity is blocked with the
+// participant's.
+pub type Reason = blocked_pair | target_below_zero | blocked_above(AccountId)
 
 Reason is Shown {
   fn text(self) -> Text {
     match self {
       :blocked_pair => "the two entities are a blocked pair"
       :target_below_zero => "the participant's target is below zero"
+      :blocked_above(id) => "the participant's entity is blocked with that of account {id} above it"
     }
   }
 }
@@ -297,8 +300,22 @@ fn Pool.blocks(self, links: [Link]) -> List<Reason?> {
   var numbers = @participants.map((_, participant) => blocklist.number_of(participant.entity))
   numbers.push(blocklist.number_of(@header.entity))
   List.filled_by(links.size, at => {
-    if blocklist.has(numbers[at], numbers[links[at].parent]) { Reason.blocked_pair } else { none }
+    above = try nearest_block(at, links, numbers, blocklist)
+    if above == links[at].parent { Reason.blocked_pair } else { :blocked_above(@id_at(above)) }
   })
+}
+
+// The position of the nearest account above this one whose entity is blocked with its own.
+fn nearest_block(at: Int, links: [Link], numbers: [Int?], blocklist: Blocklist) -> Int? {
+  if numbers[at] is none { return none }
+
+  var above = at
+  while above < links.size {
+    above = links[above].parent
+    if blocklist.has(numbers[at], numbers[above]) { return above }
+  }
+
+  none
 }
 
 // What each account holds over its target once its children's sweeps are paid. A shortfall is
@@ -518,6 +535,9 @@ pub spec fn is_explained(pool: Pool, opt_out: OptOut, id: AccountId, held: HeldB
     and match held.reason {
       :blocked_pair =>
         not opt_out.allow_blocked_pairs and is_listed(pool, participant.entity, pool.header.entity)
+      :blocked_above(above) => not opt_out.allow_blocked_pairs
+        and entity_of(pool, above) is some(entity)
+        and is_listed(pool, participant.entity, entity)
       :target_below_zero => not opt_out.allow_negative
         and wanted_balance(participant) < 0
         and (opt_out.allow_blocked_pairs

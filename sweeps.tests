@@ -204,6 +204,8 @@ test "a failure or a reason says what's wrong" {
   expect "{BadAccount.unknown_parent("A")}" == "the parent of account A isn't in the pool"
   expect "{BadAccount.too_deep("A")}" == "account A would be more than 10 levels below the header"
   expect "{Reason.target_below_zero}" == "the participant's target is below zero"
+  expect "{Reason.blocked_above("HQ")}"
+    == "the participant's entity is blocked with that of account HQ above it"
   expect "{Refusal.overdrawn(["A", "B"])}"
     == `no permitted sweep covers these overdrawn accounts: ["A", "B"]`
   expect "{Refusal.header_out_of_range}"

@@ -159,6 +159,56 @@ test "a pair across branches holds nothing back, and a low target holds just its
   expect plan.balances["DE"] == 30 and plan.balances["HQ"] == 990
 }
 
+fn client_money() -> Pool {
+  var pool = headquarters()
+  open(edit pool, "EU", 0)
+  open(edit pool, "DE", 5, under: "EU")
+  clients = Participant { entity: "Trust", balance: 900, rule: :zero_balance }
+  pool.add("CLIENTS", clients, parent: "DE")
+  pool.block("hq", "TRUST")
+  pool
+}
+
+test "cash that's blocked with the header can't reach it through a sub-header" {
+  plan = client_money().sweep()
+  expect plan.instructions == [pay(5, "DE", "EU"), pay(5, "EU", "HQ")]
+  expect plan.held_back.values() == [held(pay(900, "CLIENTS", "DE"), :blocked_above("HQ"))]
+  expect plan.balances["CLIENTS"] == 900 and plan.balances["HQ"] == 1_005
+}
+
+test "the reason is the nearest block, and allowing blocked pairs lifts them all" {
+  var pool = client_money()
+  pool.block("Trust", "EU")
+  expect pool.sweep().held_back["CLIENTS"].reason == :blocked_above("EU")
+  pool.block("Trust", "DE")
+  expect pool.sweep().held_back["CLIENTS"].reason == :blocked_pair
+
+  plan = pool.sweep_with_opt_out(OptOut { allow_blocked_pairs: true })
+  expect plan.instructions
+    == [pay(900, "CLIENTS", "DE"), pay(905, "DE", "EU"), pay(905, "EU", "HQ")]
+  expect plan.held_back.is_empty()
+}
+
+test "a block above comes before a low target, though the account above doesn't sweep" {
+  var pool = headquarters()
+  open(edit pool, "EU", 0)
+  open(edit pool, "DE", 0, under: "EU")
+  open(edit pool, "A", 10, under: "DE", target: -5)
+  pool.block("A", "EU")
+  expect pool.sweep().instructions.is_empty()
+  expect pool.sweep().held_back["A"].reason == :blocked_above("EU")
+  expect pool.sweep_with_opt_out(allow_negative).held_back["A"].reason == :blocked_above("EU")
+
+  lifted = pool.sweep_with_opt_out(OptOut { allow_blocked_pairs: true })
+  expect lifted.held_back["A"].reason == :target_below_zero
+}
+
+test "a block reaches from level 10 to the header" {
+  var pool = ten_levels()
+  pool.block("L10", "HQ")
+  expect pool.sweep().held_back.values() == [held(pay(1, "L10", "L9"), :blocked_above("HQ"))]
+}
+
 const most = Int.max_value()
 
 test "a sub-header's sweep has to fit in 64 bits, but its running balance needn't" {
