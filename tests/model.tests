@@ -1,5 +1,5 @@
-// Compares the package with a plain model that's written from SPEC.md and NOTES.md. It sees only
-// what an importer does.
+// Compares the package with a plain model that's written from SPEC.md, NOTES.md and the tickets. It
+// sees only what an importer does.
 import sweeps { AccountId, Entity, Header, HeldBack, Instruction, OptOut, Participant, Plan, Pool }
 import sweeps { Reason, Refusal }
 
@@ -24,8 +24,11 @@ table Blank       | text: Str {
   line_feed       | "\n"
 }
 
-// An account without a target is swept to zero.
-data Account { name: Name, balance: Small, target: Small? }
+// An account without a target is swept to zero. Its parent was added `parent_gap` accounts before
+// it, and is the header if there's no such account.
+data Account { name: Name, balance: Small, target: Small?, parent_gap: Gap? = none }
+
+type Gap = Int where 1 <= it <= 4
 
 data Evening {
   header_name: Name,
@@ -52,55 +55,99 @@ fn blanks_at(name: Name, position: Int) -> Text {
   name.blanks.filter(blank => blank.0 == position).map(blank => blank.1.text).join("")
 }
 
+// The positions of the accounts above this one, nearest first and without the header. An account
+// that would be past level 10 goes under the header instead.
+fn line_above(evening: Evening, position: Int) -> List<Int> {
+  gap = evening.accounts[position].parent_gap else return []
+  if gap > position { return [] }
+  rest = line_above(evening, position - gap)
+  if rest.size == 9 { [] } else { [position - gap] + rest }
+}
+
+fn ids_above(evening: Evening, position: Int) -> List<AccountId> {
+  line_above(evening, position).map(above => id_at(above)) + [AccountId("HQ")]
+}
+
+// Leaving out an account leaves out those under it too.
 fn pool_of(evening: Evening, left_out: [AccountId] = []) -> Pool {
   entity = entity_of(evening.header_name)
   var pool = Pool(Header { id: "HQ", entity, balance: evening.header_balance })
   for (first, second) in evening.blocked { pool.block(entity_of(first), entity_of(second)) }
   for position, account in evening.accounts {
-    if left_out.has(id_at(position)) { continue }
-    pool.add(id_at(position), Participant {
+    above = ids_above(evening, position)
+    if left_out.has(id_at(position)) or above.any(id => left_out.has(id)) { continue }
+    participant = Participant {
       entity: entity_of(account.name),
       balance: account.balance,
       rule: if account.target is some(target) { :threshold(target) } else { :zero_balance },
-    })
+    }
+
+    if account.parent_gap is none {
+      pool.add(id_at(position), participant)
+    } else {
+      pool.add(id_at(position), participant, parent: above[0])
+    }
   }
 
   pool
 }
 
+fn reason_to_hold(evening: Evening, opt_out: OptOut, position: Int) -> Reason? {
+  account = evening.accounts[position]
+  blocked = evening.blocked.map(((first, second)) => (first.company, second.company))
+  names = line_above(evening, position).map(above => evening.accounts[above].name)
+  for step, name in names + [evening.header_name] {
+    is_blocked = blocked.has((name.company, account.name.company))
+      or blocked.has((account.name.company, name.company))
+    if is_blocked and not opt_out.allow_blocked_pairs {
+      return if step == 0 {
+        :blocked_pair
+      } else {
+        :blocked_above(ids_above(evening, position)[step])
+      }
+    }
+  }
+
+  if (account.target else 0) < 0 and not opt_out.allow_negative { return :target_below_zero }
+  none
+}
+
+// It pays each sweep as it finds it, a level at a time from the deepest, and orders them afterward.
 fn model(evening: Evening, opt_out: OptOut) -> Outcome {
   var plan = Plan { instructions: [], balances: Map(), held_back: Map() }
   plan.balances["HQ"] = evening.header_balance
-  blocked = evening.blocked.map(((first, second)) => (first.company, second.company))
-  for position, account in evening.accounts {
-    id = id_at(position)
-    target = account.target else 0
-    plan.balances[id] = account.balance
-    if account.balance == target { continue }
+  for position, account in evening.accounts { plan.balances[id_at(position)] = account.balance }
 
-    instruction = if account.balance > target {
-      Instruction { from: id, to: "HQ", amount: account.balance - target }
-    } else {
-      Instruction { from: "HQ", to: id, amount: target - account.balance }
-    }
+  var fundings = List<(Int, Instruction)>()
+  for level in reverse 1..=10 {
+    for position, account in evening.accounts {
+      above = ids_above(evening, position)
+      id = id_at(position)
+      excess = plan.balances[id] - (account.target else 0)
+      if above.size != level or excess == 0 { continue }
 
-    is_blocked = blocked.has((evening.header_name.company, account.name.company))
-      or blocked.has((account.name.company, evening.header_name.company))
-    if is_blocked and not opt_out.allow_blocked_pairs {
-      plan.held_back[id] = HeldBack { instruction, reason: :blocked_pair }
-    } else if target < 0 and not opt_out.allow_negative {
-      plan.held_back[id] = HeldBack { instruction, reason: :target_below_zero }
-    } else {
-      plan.instructions.push(instruction)
+      instruction = if excess > 0 {
+        Instruction { from: id, to: above[0], amount: excess }
+      } else {
+        Instruction { from: above[0], to: id, amount: -excess }
+      }
+
+      if reason_to_hold(evening, opt_out, position) is some(reason) {
+        plan.held_back[id] = HeldBack { instruction, reason }
+        continue
+      }
+
+      plan.balances[instruction.from] -= instruction.amount
+      plan.balances[instruction.to] += instruction.amount
+      if excess > 0 {
+        plan.instructions.push(instruction)
+      } else {
+        fundings.push((position, instruction))
+      }
     }
   }
 
-  plan.instructions.sort_by(instruction => instruction.from == "HQ")
-  for instruction in plan.instructions {
-    plan.balances[instruction.from] -= instruction.amount
-    plan.balances[instruction.to] += instruction.amount
-  }
-
+  plan.instructions += fundings.sorted_by(funding => funding.0).map(funding => funding.1)
   overdrawn = plan.balances.keys().filter(id => id != "HQ" and plan.balances[id] < 0)
   if overdrawn.is_empty() or opt_out.allow_negative {
     :plan(plan)
@@ -120,6 +167,31 @@ fn expect_agreement(evening: Evening, opt_out: OptOut) {
 
 test "any evening agrees with the model" (evening: Evening, opt_out: OptOut) {
   expect_agreement(evening, opt_out)
+}
+
+// A generated evening is seldom deep, so this one starts with a chain of eight.
+test "a deep evening agrees with the model" (
+  chain: [Account; 8],
+  evening: Evening,
+  opt_out: OptOut,
+) {
+  chained = chain.map(account => Account { ..account, parent_gap: 1 })
+  expect_agreement(Evening { ..evening, accounts: chained + evening.accounts }, opt_out)
+}
+
+test "paid in order, no participant pays more than it holds" (
+  evening: Evening,
+  allow_blocked_pairs: Bool,
+) {
+  pool = pool_of(evening)
+  plan = pool.sweep_with_opt_out(OptOut { allow_blocked_pairs }) catch :overdrawn(_) { return }
+  var holdings = Map.of(pool.participants.entry_list(), each => (each.key, each.value.balance))
+  for instruction in plan.instructions {
+    if instruction.to != "HQ" { holdings[instruction.to] += instruction.amount }
+    if instruction.from == "HQ" { continue }
+    expect holdings[instruction.from] >= instruction.amount
+    holdings[instruction.from] -= instruction.amount
+  }
 }
 
 test "every kind of lone participant agrees with the model" {
@@ -143,9 +215,14 @@ test "leaving out the overdrawn accounts gets a plan, and each of them has to go
 ) {
   _ = pool_of(evening).sweep() catch :overdrawn(ids) {
     expect pool_of(evening, left_out: ids).sweep() succeeds
-    for kept in ids {
-      others = ids.filter(id => id != kept)
-      expect pool_of(evening, left_out: others).sweep() fails :overdrawn([kept])
+    for position in 0..evening.accounts.size {
+      if not ids.has(id_at(position)) { continue }
+
+      // Keeping an account means keeping those above it.
+      line = ids_above(evening, position) + [id_at(position)]
+      others = ids.filter(id => not line.has(id))
+      kept = ids.filter(id => line.has(id))
+      expect pool_of(evening, left_out: others).sweep() fails :overdrawn(kept)
     }
 
     return
