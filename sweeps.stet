@@ -240,22 +240,13 @@ fn Pool.build_plan(self, opt_out: OptOut) -> Plan fails Refusal {
     if not overdrawn.is_empty() { fail :overdrawn(overdrawn) }
   }
 
-  var balances = Map<AccountId, Int>(), held_back = Map<AccountId, HeldBack>()
-  var payments = List<Int>()
-  for at, link in links {
-    id = @participants.key_at(at)
-    if excesses[at].abs() > Int.max_value() { fail :header_out_of_range }
-    excess = Int(excesses[at])
-    balance = final_balance(@participants.value_at(at), reasons[at], excess)
-    balances[id] = Int.of(balance) else fail :header_out_of_range
-    payments.push(if reasons[at] is none { excess } else { 0 })
-    if excess != 0 and reasons[at] is some(reason) {
-      held_back[id] = HeldBack { instruction: @instruction(at, link, excess), reason }
-    }
+  if excesses[..links.size].any(excess => excess.abs() > Int.max_value()) {
+    fail :header_out_of_range
   }
 
-  balances[@header.id] = Int.of(excesses[links.size]) else fail :header_out_of_range
-  Plan { instructions: @instructions(links, payments), balances, held_back }
+  balances = @balances(reasons, excesses) else fail :header_out_of_range
+  held_back = @held_back(links, reasons, excesses)
+  Plan { instructions: @instructions(links, reasons, excesses), balances, held_back }
 }
 
 // The planner knows each participant by its position in the order that they were added. The header
@@ -350,21 +341,60 @@ fn final_balance(participant: Participant, reason: Reason?, excess: i128) -> i12
   participant.rule.target() + if reason is none { 0 } else { excess }
 }
 
-// Puts each participant's payment to its parent in order. One from its parent is negative.
-fn Pool.instructions(self, links: [Link], payments: [Int]) -> List<Instruction> {
-  var instructions = List<Instruction>()
+// It's none if a balance doesn't fit.
+fn Pool.balances(self, reasons: [Reason?], excesses: [i128]) -> Map<AccountId, Int>? {
+  var balances = Map<AccountId, Int>()
+  balances.reserve(excesses.size)
+  for at, reason in reasons {
+    balance = final_balance(@participants.value_at(at), reason, excesses[at])
+    balances[@participants.key_at(at)] = try Int.of(balance)
+  }
 
-  // Each level pays its parents in a round of its own, and one more round funds every level.
+  balances[@header.id] = try Int.of(excesses[reasons.size])
+  balances
+}
+
+fn Pool.held_back(
+  self,
+  links: [Link],
+  reasons: [Reason?],
+  excesses: [i128],
+) -> Map<AccountId, HeldBack> {
+  var held_back = Map<AccountId, HeldBack>()
+  for at, link in links {
+    if excesses[at] != 0 and reasons[at] is some(reason) {
+      instruction = @instruction(at, link, Int(excesses[at]))
+      held_back[@participants.key_at(at)] = HeldBack { instruction, reason }
+    }
+  }
+
+  held_back
+}
+
+fn Pool.instructions(
+  self,
+  links: [Link],
+  reasons: [Reason?],
+  excesses: [i128],
+) -> List<Instruction> {
+  rounds = List.filled_by(links.size, at => round_of(links[at], reasons[at], excesses[at]))
+  var instructions = List<Instruction>()
   for round in 0..deepest_level + 1 {
-    for at, payment in payments {
-      own_round = if payment > 0 { deepest_level - links[at].level } else { deepest_level }
-      if payment != 0 and own_round == round {
-        instructions.push(@instruction(at, links[at], payment))
+    for at, own_round in rounds {
+      if own_round == u8(round) {
+        instructions.push(@instruction(at, links[at], Int(excesses[at])))
       }
     }
   }
 
   instructions
+}
+
+// When a sweep is paid, if it is. Each level pays its parents in a round of its own, from the
+// deepest, and then one more round funds every level.
+fn round_of(link: Link, reason: Reason?, excess: i128) -> u8? {
+  if excess == 0 or reason is not none { return none }
+  u8(if excess > 0 { deepest_level - link.level } else { deepest_level })
 }
 
 fn Pool.instruction(self, at: Int, link: Link, excess: Int) -> Instruction {
