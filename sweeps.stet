@@ -194,11 +194,13 @@ pub data OptOut { allow_negative: Bool = false, allow_blocked_pairs: Bool = fals
 pub fn Pool.sweep(self) -> Plan fails Refusal {
   claim if succeeds { conserves_total(self, result) }
   claim if succeeds { leaves_no_participant_negative(self, result) }
+  claim if succeeds { never_overdraws(self, result) }
   claim if succeeds { joins_no_blocked_pair(self, result) }
+  claim if succeeds { sweeps_nothing_blocked_above(self, result) }
   claim if succeeds { follows_the_rules(self, OptOut {}, result) }
   claim succeeds == can_be_swept(self, OptOut {})
   claim if fails refusal { explains_refusal(self, OptOut {}, refusal) }
-  claim if fails :overdrawn(ids) { start_negative(self, ids) }
+  claim if fails :overdrawn(ids) { start_negative_or_have_children(self, ids) }
 
   @build_plan(OptOut {})
 }
@@ -209,11 +211,16 @@ pub restricted fn Pool.sweep_with_opt_out(self, opt_out: OptOut) -> Plan fails R
 
   claim if succeeds { conserves_total(self, result) }
   claim if succeeds and not opt_out.allow_negative { leaves_no_participant_negative(self, result) }
+  claim if succeeds and not opt_out.allow_negative { never_overdraws(self, result) }
   claim if succeeds and not opt_out.allow_blocked_pairs { joins_no_blocked_pair(self, result) }
+  claim if succeeds and not opt_out.allow_blocked_pairs {
+    sweeps_nothing_blocked_above(self, result)
+  }
+
   claim if succeeds { follows_the_rules(self, opt_out, result) }
   claim succeeds == can_be_swept(self, opt_out)
   claim if fails refusal { explains_refusal(self, opt_out, refusal) }
-  claim if fails :overdrawn(ids) { start_negative(self, ids) }
+  claim if fails :overdrawn(ids) { start_negative_or_have_children(self, ids) }
 
   @build_plan(opt_out)
 }
@@ -221,16 +228,16 @@ pub restricted fn Pool.sweep_with_opt_out(self, opt_out: OptOut) -> Plan fails R
 fn Pool.build_plan(self, opt_out: OptOut) -> Plan fails Refusal {
   claim if succeeds { conserves_total(self, result) }
   claim if succeeds and not opt_out.allow_negative { leaves_no_participant_negative(self, result) }
+  claim if succeeds and not opt_out.allow_negative { never_overdraws(self, result) }
   claim if succeeds and not opt_out.allow_blocked_pairs { joins_no_blocked_pair(self, result) }
-  claim if succeeds { reaches_targets(self, result) }
-  claim if succeeds { instructions_leave_balances(self, result) }
-  claim if succeeds { each_instruction_joins_the_header(self, result) }
-  claim if succeeds { explains_held_sweeps(self, opt_out, result) }
-  claim if succeeds { sweeps_each_account_once(self, result) }
-  claim if succeeds { collects_before_funding(self, opt_out, result) }
+  claim if succeeds and not opt_out.allow_blocked_pairs {
+    sweeps_nothing_blocked_above(self, result)
+  }
+
+  claim if succeeds { follows_the_rules(self, opt_out, result) }
   claim succeeds == can_be_swept(self, opt_out)
   claim if fails refusal { explains_refusal(self, opt_out, refusal) }
-  claim if fails :overdrawn(ids) { start_negative(self, ids) }
+  claim if fails :overdrawn(ids) { start_negative_or_have_children(self, ids) }
 
   links = @links()
   reasons = @reasons_to_hold(links, opt_out)
@@ -464,12 +471,95 @@ pub spec fn conserves_total(pool: Pool, plan: Plan) -> Bool {
 
 // What holds of every plan, whatever is lifted.
 pub spec fn follows_the_rules(pool: Pool, opt_out: OptOut, plan: Plan) -> Bool {
-  reaches_targets(pool, plan)
+  is_due_plan(pool, opt_out, plan)
+    and reaches_targets(pool, plan)
     and instructions_leave_balances(pool, plan)
-    and each_instruction_joins_the_header(pool, plan)
+    and each_instruction_joins_a_parent(pool, plan)
     and explains_held_sweeps(pool, opt_out, plan)
-    and sweeps_each_account_once(pool, plan)
-    and collects_before_funding(pool, opt_out, plan)
+}
+
+// The plan is the one that the rules call for. The other claims about it follow from this.
+pub spec fn is_due_plan(pool: Pool, opt_out: OptOut, plan: Plan) -> Bool {
+  are_due_balances(pool, opt_out, plan.balances)
+    and are_due_holds(pool, opt_out, plan.held_back)
+    and are_due_instructions(pool, opt_out, plan.instructions)
+    and are_in_paying_order(pool, plan.instructions)
+}
+
+pub spec fn are_due_balances(pool: Pool, opt_out: OptOut, balances: Map<AccountId, Int>) -> Bool {
+  balances.keys() == pool.participants.keys() + [pool.header.id]
+    and every id, balance in balances { balance == due_balance(pool, opt_out, id) }
+}
+
+// Just the participants that have a sweep, and a reason against it, are listed.
+pub spec fn are_due_holds(
+  pool: Pool,
+  opt_out: OptOut,
+  held_back: Map<AccountId, HeldBack>,
+) -> Bool {
+  (every id, held in held_back {
+    pool.participants.has(id)
+      and due_reason(pool, opt_out, id) == held.reason
+      and is_sweep_of(pool, held.instruction, id, due_excess(pool, opt_out, id))
+  })
+    and every id, _ in pool.participants {
+      held_back.has(id)
+        or due_excess(pool, opt_out, id) == 0
+        or due_reason(pool, opt_out, id) is none
+    }
+}
+
+// A participant that's due to sweep has exactly one instruction, and there are no others. Balances
+// alone would allow a payment out and back, or a split sweep.
+pub spec fn are_due_instructions(pool: Pool, opt_out: OptOut, instructions: [Instruction]) -> Bool {
+  (every each in instructions { is_due_instruction(pool, opt_out, each) })
+    and every id, _ in pool.participants {
+      times_swept(pool, instructions, id) == if due_payment(pool, opt_out, id) == 0 { 0 } else { 1 }
+    }
+}
+
+pub spec fn is_due_instruction(pool: Pool, opt_out: OptOut, instruction: Instruction) -> Bool {
+  id = swept_by(pool, instruction)
+  pool.participants.has(id) and is_sweep_of(pool, instruction, id, due_payment(pool, opt_out, id))
+}
+
+// The instruction moves this excess to the account's parent, or covers this shortfall from there.
+pub spec fn is_sweep_of(pool: Pool, instruction: Instruction, id: AccountId, excess: Int) -> Bool {
+  parent = parent_in(pool, id)
+  instruction.amount > 0
+    and if excess > 0 {
+      instruction.from == id and instruction.to == parent and instruction.amount == excess
+    } else {
+      instruction.from == parent and instruction.to == id and instruction.amount == -excess
+    }
+}
+
+pub spec fn are_in_paying_order(pool: Pool, instructions: [Instruction]) -> Bool {
+  every later in 0..instructions.size {
+    every earlier in 0..later {
+      goes_before(pool, instructions[earlier], instructions[later])
+    }
+  }
+}
+
+// Payments to a parent come first, deepest level first, and then payments from one. Otherwise they
+// follow the order that the accounts were added.
+pub spec fn goes_before(pool: Pool, first: Instruction, second: Instruction) -> Bool {
+  if goes_up(pool, first) != goes_up(pool, second) { return goes_up(pool, first) }
+  if goes_up(pool, first) and level_of(pool, first.from) != level_of(pool, second.from) {
+    return level_of(pool, first.from) > level_of(pool, second.from)
+  }
+
+  position_in(pool, swept_by(pool, first)) < position_in(pool, swept_by(pool, second))
+}
+
+pub spec fn goes_up(pool: Pool, instruction: Instruction) -> Bool {
+  level_of(pool, instruction.from) > level_of(pool, instruction.to)
+}
+
+// The account whose own sweep this is, which is the lower of its two ends.
+pub spec fn swept_by(pool: Pool, instruction: Instruction) -> AccountId {
+  if goes_up(pool, instruction) { instruction.from } else { instruction.to }
 }
 
 pub spec fn reaches_targets(pool: Pool, plan: Plan) -> Bool {
@@ -490,51 +580,21 @@ pub spec fn instructions_leave_balances(pool: Pool, plan: Plan) -> Bool {
     }
 }
 
-pub spec fn each_instruction_joins_the_header(pool: Pool, plan: Plan) -> Bool {
+pub spec fn each_instruction_joins_a_parent(pool: Pool, plan: Plan) -> Bool {
   every each in plan.instructions {
     each.amount > 0
-      and ((each.to == pool.header.id and pool.participants.has(each.from))
-        or (each.from == pool.header.id and pool.participants.has(each.to)))
+      and ((pool.participants.has(each.from) and each.to == parent_in(pool, each.from))
+        or (pool.participants.has(each.to) and each.from == parent_in(pool, each.to)))
   }
 }
 
-// No instruction names a participant that's held back or already at its target, and exactly one
-// names each of the others. Balances alone would allow a payment out and back, or a split sweep.
-pub spec fn sweeps_each_account_once(pool: Pool, plan: Plan) -> Bool {
-  every id, participant in pool.participants {
-    stays_put = plan.held_back.has(id) or participant.balance == wanted_balance(participant)
-    times_named(plan.instructions, id) == if stays_put { 0 } else { 1 }
+// Paid in order, no instruction takes more from a participant than it holds at that moment.
+pub spec fn never_overdraws(pool: Pool, plan: Plan) -> Bool {
+  every at, each in plan.instructions {
+    if pool.participants.get(each.from) is some(payer) {
+      each.amount <= payer.balance + net_inflow(plan.instructions[..at], each.from)
+    }
   }
-}
-
-// The instructions that pay the header come first, and then those that it pays, each in the order
-// that the accounts were added.
-pub spec fn collects_before_funding(pool: Pool, opt_out: OptOut, plan: Plan) -> Bool {
-  ids = pool.participants.keys()
-  plan.instructions.map(each => (each.from, each.to))
-    == collection_routes(pool, opt_out, ids) + funding_routes(pool, opt_out, ids)
-}
-
-// The payer and the payee for each of these accounts that's due to pay the header.
-pub spec fn collection_routes(
-  pool: Pool,
-  opt_out: OptOut,
-  ids: [AccountId],
-) -> [(AccountId, AccountId)] {
-  opaque
-
-  ids.filter(id => due_change(pool, opt_out, id) < 0).map(id => (id, pool.header.id))
-}
-
-// The same, for each that the header is due to pay.
-pub spec fn funding_routes(
-  pool: Pool,
-  opt_out: OptOut,
-  ids: [AccountId],
-) -> [(AccountId, AccountId)] {
-  opaque
-
-  ids.filter(id => due_change(pool, opt_out, id) > 0).map(id => (pool.header.id, id))
 }
 
 pub spec fn joins_no_blocked_pair(pool: Pool, plan: Plan) -> Bool {
@@ -545,52 +605,63 @@ pub spec fn joins_no_blocked_pair(pool: Pool, plan: Plan) -> Bool {
   }
 }
 
-// Each sweep that's held back has a true explanation, and leaves the participant's balance as it
-// was.
-pub spec fn explains_held_sweeps(pool: Pool, opt_out: OptOut, plan: Plan) -> Bool {
-  every id, held in plan.held_back {
-    is_explained(pool, opt_out, id, held)
-      and plan.balances.get(id) == pool.participants.get(id)?.balance
+// No account sweeps with its parent while it's blocked with any account above it.
+pub spec fn sweeps_nothing_blocked_above(pool: Pool, plan: Plan) -> Bool {
+  every each in plan.instructions { is_clear_above(pool, swept_by(pool, each), 0) }
+}
+
+// The account is blocked with none of those above it that are at this level or deeper.
+pub spec fn is_clear_above(pool: Pool, id: AccountId, level: Int) -> Bool {
+  every above: AccountId {
+    if is_above(pool, above, id) and level_of(pool, above) >= level {
+      not are_blocked(pool, id, above)
+    }
   }
 }
 
-// The sweep is the one that the participant's rule called for, and its reason is true. If both
-// reasons are, it's listed as blocked.
-pub spec fn is_explained(pool: Pool, opt_out: OptOut, id: AccountId, held: HeldBack) -> Bool {
-  participant = pool.participants.get(id) else return false
-  participant.balance != wanted_balance(participant)
-    and held.instruction.amount > 0
-    and participant.balance + inflow(held.instruction, id) == wanted_balance(participant)
-    and inflow(held.instruction, pool.header.id) == -inflow(held.instruction, id)
-    and match held.reason {
-      :blocked_pair =>
-        not opt_out.allow_blocked_pairs and is_listed(pool, participant.entity, pool.header.entity)
-      :blocked_above(above) => not opt_out.allow_blocked_pairs
-        and entity_of(pool, above) is some(entity)
-        and is_listed(pool, participant.entity, entity)
-      :target_below_zero => not opt_out.allow_negative
-        and wanted_balance(participant) < 0
-        and (opt_out.allow_blocked_pairs
-          or not is_listed(pool, participant.entity, pool.header.entity))
-    }
+// Each sweep that's held back would take its account from its final balance to its target. It isn't
+// among the instructions, and its reason is true.
+pub spec fn explains_held_sweeps(pool: Pool, opt_out: OptOut, plan: Plan) -> Bool {
+  every id, held in plan.held_back {
+    pool.participants.get(id) is some(participant)
+      and plan.balances.get(id) is some(balance)
+      and is_sweep_of(pool, held.instruction, id, balance - wanted_balance(participant))
+      and times_swept(pool, plan.instructions, id) == 0
+      and is_first_reason(pool, opt_out, id, held.reason)
+  }
+}
+
+// The reason is true and wasn't lifted, and no earlier reason or nearer block applies.
+pub spec fn is_first_reason(pool: Pool, opt_out: OptOut, id: AccountId, reason: Reason) -> Bool {
+  match reason {
+    :blocked_pair => not opt_out.allow_blocked_pairs and are_blocked(pool, id, parent_in(pool, id))
+    :blocked_above(above) => not opt_out.allow_blocked_pairs
+      and is_above(pool, above, parent_in(pool, id))
+      and are_blocked(pool, id, above)
+      and is_clear_above(pool, id, level_of(pool, above) + 1)
+    :target_below_zero => not opt_out.allow_negative
+      and target_of(pool, id) < 0
+      and (opt_out.allow_blocked_pairs or is_clear_above(pool, id, 0))
+  }
 }
 
 pub spec fn leaves_no_participant_negative(pool: Pool, plan: Plan) -> Bool {
   every id, _ in pool.participants { plan.balances.get(id) is some(balance) and balance >= 0 }
 }
 
-// A pool is only refused if a participant would end negative, or the header's balance wouldn't fit.
+// A pool is only refused if a participant would end negative, or a balance or a sweep wouldn't fit.
 pub spec fn can_be_swept(pool: Pool, opt_out: OptOut) -> Bool {
-  (opt_out.allow_negative
-      or every _, participant in pool.participants { due_balance(pool, opt_out, participant) >= 0 })
-    and Int.min_value()
-      <= pool.header.balance + pool.participants.entry_list()
-        .sum(entry => entry.value.balance - due_balance(pool, opt_out, entry.value))
-      <= Int.max_value()
+  fits(due_balance(pool, opt_out, pool.header.id)) and every id, _ in pool.participants {
+    (opt_out.allow_negative or not would_end_negative(pool, opt_out, id))
+      and fits(due_balance(pool, opt_out, id))
+      and -Int.max_value() <= due_excess(pool, opt_out, id) <= Int.max_value()
+  }
 }
 
-// An overdraft is always reported, even if the header's balance wouldn't fit either. The list has
-// each such account once, in the order that they were added, and no other.
+pub spec fn fits(amount: Int) -> Bool { Int.min_value() <= amount <= Int.max_value() }
+
+// An overdraft is always reported, even if something wouldn't fit either. The list has each such
+// account once, in the order that they were added, and no other.
 pub spec fn explains_refusal(pool: Pool, opt_out: OptOut, refusal: Refusal) -> Bool {
   overdrawn = pool.participants.keys().filter(id => would_end_negative(pool, opt_out, id))
   match refusal {
@@ -599,28 +670,91 @@ pub spec fn explains_refusal(pool: Pool, opt_out: OptOut, refusal: Refusal) -> B
   }
 }
 
-// Nobody is reported as overdrawn who isn't, whatever the rules for holding back are.
-pub spec fn start_negative(pool: Pool, ids: [AccountId]) -> Bool {
+// Only a sub-header can be reported as overdrawn when it isn't, whatever the rules for holding back
+// are.
+pub spec fn start_negative_or_have_children(pool: Pool, ids: [AccountId]) -> Bool {
   every id in ids {
-    pool.participants.get(id) is some(participant) and participant.balance < 0
+    pool.participants.get(id) is some(participant)
+      and (participant.balance < 0
+        or any child in pool.participants.keys() { parent_in(pool, child) == id })
   }
 }
 
 pub spec fn would_end_negative(pool: Pool, opt_out: OptOut, id: AccountId) -> Bool {
-  pool.participants.get(id) is some(participant) and due_balance(pool, opt_out, participant) < 0
+  pool.participants.has(id) and due_balance(pool, opt_out, id) < 0
 }
 
-pub spec fn due_change(pool: Pool, opt_out: OptOut, id: AccountId) -> Int {
-  participant = pool.participants.get(id) else return 0
-  due_balance(pool, opt_out, participant) - participant.balance
+pub spec fn due_balance(pool: Pool, opt_out: OptOut, id: AccountId) -> Int {
+  opening_balance(pool, id) + due_from_children(pool, opt_out, id) - due_payment(pool, opt_out, id)
 }
 
-// What a participant should end with: its target, unless its sweep has to be held back.
-pub spec fn due_balance(pool: Pool, opt_out: OptOut, participant: Participant) -> Int {
-  is_barred =
-    not opt_out.allow_blocked_pairs and is_listed(pool, participant.entity, pool.header.entity)
-  is_too_low = not opt_out.allow_negative and wanted_balance(participant) < 0
-  if is_barred or is_too_low { participant.balance } else { wanted_balance(participant) }
+// What an account should pay its parent. It's negative if the parent should pay.
+pub spec fn due_payment(pool: Pool, opt_out: OptOut, id: AccountId) -> Int {
+  is_swept = pool.participants.has(id) and due_reason(pool, opt_out, id) is none
+  if is_swept { due_excess(pool, opt_out, id) } else { 0 }
+}
+
+// What an account holds over its target once its children's sweeps are paid.
+pub spec fn due_excess(pool: Pool, opt_out: OptOut, id: AccountId) -> Int {
+  opening_balance(pool, id) + due_from_children(pool, opt_out, id) - target_of(pool, id)
+}
+
+// What an account's children pay it, less what it pays them, leaving out any that are held back.
+pub spec fn due_from_children(pool: Pool, opt_out: OptOut, id: AccountId) -> Int {
+  opaque
+
+  decreases 10 - level_of(pool, id)
+
+  pool.participants.keys().sum(child => {
+    if pool.participants.has(child)
+        and parent_in(pool, child) == id
+        and due_reason(pool, opt_out, child) is none {
+      opening_balance(pool, child)
+        + due_from_children(pool, opt_out, child)
+        - target_of(pool, child)
+    } else {
+      0
+    }
+  })
+}
+
+// Why a participant's sweep should be held back, if it has one.
+pub spec fn due_reason(pool: Pool, opt_out: OptOut, id: AccountId) -> Reason? {
+  opaque
+
+  if not opt_out.allow_blocked_pairs and due_block(pool, id) is some(reason) { return reason }
+  if not opt_out.allow_negative and target_of(pool, id) < 0 { return :target_below_zero }
+  none
+}
+
+pub spec fn due_block(pool: Pool, id: AccountId) -> Reason? {
+  above = blocker_above(pool, id, id) else return none
+  if above == parent_in(pool, id) { :blocked_pair } else { :blocked_above(above) }
+}
+
+// The nearest account above `start` that `id` is blocked with.
+pub spec fn blocker_above(pool: Pool, id: AccountId, start: AccountId) -> AccountId? {
+  decreases level_of(pool, start)
+
+  if not pool.participants.has(start) { return none }
+  parent = parent_in(pool, start)
+  if are_blocked(pool, id, parent) { parent } else { blocker_above(pool, id, parent) }
+}
+
+pub spec fn are_blocked(pool: Pool, first: AccountId, second: AccountId) -> Bool {
+  opaque
+
+  entity_of(pool, first) is some(one)
+    and entity_of(pool, second) is some(other)
+    and is_listed(pool, one, other)
+}
+
+// `above` is the account's parent, or its parent's parent, and so on up to the header.
+pub spec fn is_above(pool: Pool, above: AccountId, id: AccountId) -> Bool {
+  decreases level_of(pool, id)
+
+  pool.participants.has(id)
+    and (above == parent_in(pool, id) or is_above(pool, above, parent_in(pool, id)))
 }
 
 // Why an account can't be added under this parent: the first of the faults that it has.
@@ -643,6 +777,19 @@ pub spec fn parent_in(pool: Pool, id: AccountId) -> AccountId {
 
 pub spec fn level_of(pool: Pool, id: AccountId) -> Int {
   if id == pool.header.id { 0 } else { pool.nested.get(id)?.level else 1 }
+}
+
+// The header comes after every participant.
+pub spec fn position_in(pool: Pool, id: AccountId) -> Int {
+  pool.participants.position(id) else pool.participants.size
+}
+
+pub spec fn opening_balance(pool: Pool, id: AccountId) -> Int {
+  if id == pool.header.id { pool.header.balance } else { pool.participants.get(id)?.balance else 0 }
+}
+
+pub spec fn target_of(pool: Pool, id: AccountId) -> Int {
+  if pool.participants.get(id) is some(participant) { wanted_balance(participant) } else { 0 }
 }
 
 pub spec fn entity_of(pool: Pool, id: AccountId) -> Entity? {
@@ -672,8 +819,8 @@ pub spec fn wanted_balance(participant: Participant) -> Int {
   if participant.rule is :threshold(target) { target } else { 0 }
 }
 
-pub spec fn times_named(instructions: [Instruction], id: AccountId) -> Int {
-  instructions.count(each => each.from == id or each.to == id)
+pub spec fn times_swept(pool: Pool, instructions: [Instruction], id: AccountId) -> Int {
+  instructions.count(each => swept_by(pool, each) == id)
 }
 
 pub spec fn net_inflow(instructions: [Instruction], id: AccountId) -> Int {
