@@ -239,21 +239,35 @@ fn Pool.build_plan(self, opt_out: OptOut) -> Plan fails Refusal {
   claim if fails refusal { explains_refusal(self, opt_out, refusal) }
   claim if fails :overdrawn(ids) { start_negative_or_have_children(self, ids) }
 
-  links = @links()
-  reasons = @reasons_to_hold(links, opt_out)
-  excesses = @excesses(links, reasons)
+  sheet = @worksheet(opt_out)
   if not opt_out.allow_negative {
-    overdrawn = @overdrawn_accounts(reasons, excesses)
+    overdrawn = @overdrawn_accounts(sheet)
     if not overdrawn.is_empty() { fail :overdrawn(overdrawn) }
   }
 
-  if excesses[..links.size].any(excess => excess.abs() > Int.max_value()) {
+  if sheet.excesses[..sheet.links.size].any(excess => excess.abs() > Int.max_value()) {
     fail :header_out_of_range
   }
 
-  balances = @balances(reasons, excesses) else fail :header_out_of_range
-  held_back = @held_back(links, reasons, excesses)
-  Plan { instructions: @instructions(links, reasons, excesses), balances, held_back }
+  balances = @balances(sheet) else fail :header_out_of_range
+  Plan { instructions: @instructions(sheet), balances, held_back: @held_back(sheet) }
+}
+
+// What each part of the plan is read from. Each list has an item for each position.
+type Worksheet {
+  links: List<Link>,
+  reasons: List<Reason?>,
+  excesses: List<i128>,
+  opt_out: ProofOnly<OptOut>,
+}
+
+fn Pool.worksheet(self, opt_out: OptOut) -> Worksheet {
+  claim is_worked_out(self, result) and result.opt_out == opt_out
+
+  links = @links()
+  reasons = @reasons_to_hold(links, opt_out)
+  excesses = @excesses(links, reasons, proof_only(opt_out))
+  Worksheet { links, reasons, excesses, opt_out: proof_only(opt_out) }
 }
 
 // The planner knows each participant by its position in the order that they were added. The header
@@ -266,8 +280,20 @@ fn Pool.id_at(self, at: Int) -> read AccountId {
 type Link { parent: Int, level: Int }
 
 fn Pool.links(self) -> List<Link> {
+  claim are_links(self, result)
+
   var links = List.filled(@participants.size, Link { parent: @participants.size, level: 1 })
   for id, place in @nested {
+    invariant links.size == @participants.size
+    invariant every i, link in links {
+      key = account_at(self, i)
+      if @nested.has(key) and not _rest.has(key) {
+        is_link(self, i, link)
+      } else {
+        link == Link { parent: @participants.size, level: 1 }
+      }
+    }
+
     at = @participants.position(id) else never
     parent = @participants.position(place.parent) else never
     links[at] = Link { parent, level: place.level }
@@ -278,6 +304,9 @@ fn Pool.links(self) -> List<Link> {
 
 // Why each participant's sweep would be held back, if it has one.
 fn Pool.reasons_to_hold(self, links: [Link], opt_out: OptOut) -> List<Reason?> {
+  proved require are_links(self, links)
+  claim are_due_reasons(self, opt_out, result)
+
   var reasons: List<Reason?> = if opt_out.allow_blocked_pairs {
     List.filled(links.size, none)
   } else {
@@ -285,6 +314,13 @@ fn Pool.reasons_to_hold(self, links: [Link], opt_out: OptOut) -> List<Reason?> {
   }
 
   for at in 0..links.size {
+    invariant reasons.size == links.size
+    invariant every i in 0..at { reasons[i] == due_reason(self, opt_out, account_at(self, i)) }
+    invariant every i in at..links.size {
+      reasons[i]
+        == if opt_out.allow_blocked_pairs { none } else { due_block(self, account_at(self, i)) }
+    }
+
     is_too_low = not opt_out.allow_negative and @participants.value_at(at).rule.target() < 0
     if is_too_low and reasons[at] is none { reasons[at] = :target_below_zero }
   }
@@ -294,21 +330,42 @@ fn Pool.reasons_to_hold(self, links: [Link], opt_out: OptOut) -> List<Reason?> {
 
 // How the list blocks each participant, if it does.
 fn Pool.blocks(self, links: [Link]) -> List<Reason?> {
-  blocklist = Blocklist(@blocked_pairs)
+  proved require are_links(self, links)
+  claim result.size == links.size
+  claim every at, reason in result { reason == due_block(self, account_at(self, at)) }
+
+  blocklist = Blocklist(self)
   var numbers = @participants.map((_, participant) => blocklist.number_of(participant.entity))
   numbers.push(blocklist.number_of(@header.entity))
   List.filled_by(links.size, at => {
-    above = try nearest_block(at, links, numbers, blocklist)
+    above = try @nearest_block(at, links, numbers, blocklist)
     if above == links[at].parent { Reason.blocked_pair } else { :blocked_above(@id_at(above)) }
   })
 }
 
 // The position of the nearest account above this one whose entity is blocked with its own.
-fn nearest_block(at: Int, links: [Link], numbers: [Int?], blocklist: Blocklist) -> Int? {
+fn Pool.nearest_block(self, at: Int, links: [Link], numbers: [Int?], blocklist: Blocklist) -> Int? {
+  proved require are_links(self, links), 0 <= at < links.size, numbers.size == links.size + 1
+  proved require every i, number in numbers {
+    blocklist.has(numbers[at], number)
+      == are_blocked(self, account_at(self, at), account_at(self, i))
+  }
+
+  spec id = account_at(self, at)
+  claim match result {
+    some(above) =>
+      0 <= above <= links.size and blocker_above(self, id, id) == account_at(self, above)
+    none => blocker_above(self, id, id) is none
+  }
+
   if numbers[at] is none { return none }
 
   var above = at
   while above < links.size {
+    invariant 0 <= above <= links.size
+    invariant blocker_above(self, id, id) == blocker_above(self, id, account_at(self, above))
+    decreases level_of(self, account_at(self, above))
+
     above = links[above].parent
     if blocklist.has(numbers[at], numbers[above]) { return above }
   }
@@ -320,22 +377,83 @@ fn nearest_block(at: Int, links: [Link], numbers: [Int?], blocklist: Blocklist) 
 // negative. The header has no target, so the last of these is its final balance.
 //
 // They're wide, so that the order of the accounts can't decide whether one fits.
-fn Pool.excesses(self, links: [Link], reasons: [Reason?]) -> List<i128> {
+fn Pool.excesses(
+  self,
+  links: [Link],
+  reasons: [Reason?],
+  opt_out: ProofOnly<OptOut>,
+) -> List<i128> {
+  proved require are_links(self, links), are_due_reasons(self, opt_out, reasons)
+  claim are_due_excesses(self, opt_out, result)
+
   var excesses = @participants.map((_, participant) => participant.excess())
   excesses.push(@header.balance)
+  proof sum_bounds(excesses[..links.size], excess => magnitude(excess), 0, 1 << 63)
 
   // Children come after their parent, so each account is settled by the time that it's reached.
   for at in reverse 0..links.size {
+    invariant excesses.size == links.size + 1
+    invariant every i, excess in excesses {
+      id = account_at(self, i)
+      excess
+        == opening_balance(self, id)
+          - target_of(self, id)
+          + paid_to(self, opt_out, id, @participants.keys()[at..])
+    }
+
+    // Settling an account only moves its excess, so none can grow past what they all started with.
+    invariant excesses[..at].sum(excess => magnitude(excess)) + magnitude(excesses[links.size])
+      <= 1 << 120
+    invariant every excess in excesses { magnitude(excess) <= 1 << 120 }
+
+    spec before = excesses
+    proof children_come_later(self, opt_out, at)
+    prove excesses[at] == due_excess(self, opt_out, account_at(self, at))
+    prove every i in 0..links.size + 1 {
+      (account_at(self, i) == parent_in(self, account_at(self, at))) == (i == links[at].parent)
+    }
+
+    prove @participants.keys()[at..] == [account_at(self, at)] + @participants.keys()[at + 1..]
+    prove every id: AccountId {
+      paid_to(self, opt_out, id, @participants.keys()[at..])
+        == paid_to(self, opt_out, id, @participants.keys()[at + 1..])
+          + if parent_in(self, account_at(self, at)) == id {
+            due_payment(self, opt_out, account_at(self, at))
+          } else {
+            0
+          }
+    }
+
+    prove before[..at + 1].sum(excess => magnitude(excess))
+      == before[..at].sum(excess => magnitude(excess)) + magnitude(before[at])
+    prove before[..at].sum(excess => magnitude(excess)) >= 0
+    prove every i in 0..at {
+      magnitude(before[i]) <= before[..at].sum(excess => magnitude(excess))
+    }
+
     if reasons[at] is none { excesses[links[at].parent] += excesses[at] }
+  }
+
+  prove every i in 0..links.size + 1 {
+    paid_to(self, opt_out, account_at(self, i), @participants.keys())
+      == due_from_children(self, opt_out, account_at(self, i))
+  } by {
+    from_children_is_a_sum(self, opt_out, account_at(self, i))
   }
 
   excesses
 }
 
-fn Pool.overdrawn_accounts(self, reasons: [Reason?], excesses: [i128]) -> List<AccountId> {
+fn Pool.overdrawn_accounts(self, sheet: Worksheet) -> List<AccountId> {
+  proved require is_worked_out(self, sheet)
+  claim result == @participants.keys().filter(id => would_end_negative(self, sheet.opt_out, id))
+
   var overdrawn = List<AccountId>()
-  for at, reason in reasons {
-    if final_balance(@participants.value_at(at), reason, excesses[at]) < 0 {
+  for at, reason in sheet.reasons {
+    invariant overdrawn
+      == @participants.keys()[..at].filter(id => would_end_negative(self, sheet.opt_out, id))
+
+    if final_balance(@participants.value_at(at), reason, sheet.excesses[at]) < 0 {
       overdrawn.push(@participants.key_at(at))
     }
   }
@@ -349,28 +467,46 @@ fn final_balance(participant: Participant, reason: Reason?, excess: i128) -> i12
 }
 
 // It's none if a balance doesn't fit.
-fn Pool.balances(self, reasons: [Reason?], excesses: [i128]) -> Map<AccountId, Int>? {
+fn Pool.balances(self, sheet: Worksheet) -> Map<AccountId, Int>? {
+  proved require is_worked_out(self, sheet)
+  claim if result is some(balances) { are_due_balances(self, sheet.opt_out, balances) }
+  claim (result is not none)
+    == (fits(due_balance(self, sheet.opt_out, @header.id))
+      and every id, _ in @participants { fits(due_balance(self, sheet.opt_out, id)) })
+
   var balances = Map<AccountId, Int>()
-  balances.reserve(excesses.size)
-  for at, reason in reasons {
-    balance = final_balance(@participants.value_at(at), reason, excesses[at])
+  balances.reserve(sheet.excesses.size)
+  for at, reason in sheet.reasons {
+    invariant balances.keys() == @participants.keys()[..at]
+    invariant every id, balance in balances { balance == due_balance(self, sheet.opt_out, id) }
+    invariant every i in 0..at { fits(due_balance(self, sheet.opt_out, account_at(self, i))) }
+
+    balance = final_balance(@participants.value_at(at), reason, sheet.excesses[at])
     balances[@participants.key_at(at)] = try Int.of(balance)
   }
 
-  balances[@header.id] = try Int.of(excesses[reasons.size])
+  balances[@header.id] = try Int.of(sheet.excesses[sheet.reasons.size])
   balances
 }
 
-fn Pool.held_back(
-  self,
-  links: [Link],
-  reasons: [Reason?],
-  excesses: [i128],
-) -> Map<AccountId, HeldBack> {
+fn Pool.held_back(self, sheet: Worksheet) -> Map<AccountId, HeldBack> {
+  proved require is_worked_out(self, sheet), every_sweep_fits(sheet)
+  claim are_due_holds(self, sheet.opt_out, result)
+
   var held_back = Map<AccountId, HeldBack>()
-  for at, link in links {
-    if excesses[at] != 0 and reasons[at] is some(reason) {
-      instruction = @instruction(at, link, Int(excesses[at]))
+  for at, link in sheet.links {
+    invariant every id, held in held_back {
+      @participants.has(id)
+        and due_reason(self, sheet.opt_out, id) == held.reason
+        and is_sweep_of(self, held.instruction, id, due_excess(self, sheet.opt_out, id))
+    }
+
+    invariant every i in 0..at {
+      held_back.has(account_at(self, i)) or sheet.excesses[i] == 0 or sheet.reasons[i] is none
+    }
+
+    if sheet.excesses[at] != 0 and sheet.reasons[at] is some(reason) {
+      instruction = @instruction(at, link, Int(sheet.excesses[at]))
       held_back[@participants.key_at(at)] = HeldBack { instruction, reason }
     }
   }
@@ -378,22 +514,46 @@ fn Pool.held_back(
   held_back
 }
 
-fn Pool.instructions(
-  self,
-  links: [Link],
-  reasons: [Reason?],
-  excesses: [i128],
-) -> List<Instruction> {
-  rounds = List.filled_by(links.size, at => round_of(links[at], reasons[at], excesses[at]))
+fn Pool.instructions(self, sheet: Worksheet) -> List<Instruction> {
+  proved require is_worked_out(self, sheet), every_sweep_fits(sheet)
+  claim are_due_instructions(self, sheet.opt_out, result)
+  claim are_in_paying_order(self, result)
+
+  rounds = List.filled_by(
+    sheet.links.size,
+    at => round_of(sheet.links[at], sheet.reasons[at], sheet.excesses[at]),
+  )
   var instructions = List<Instruction>()
-  for round in 0..deepest_level + 1 {
-    for at, own_round in rounds {
-      if own_round == u8(round) {
-        instructions.push(@instruction(at, links[at], Int(excesses[at])))
-      }
+  prove every at, own_round in rounds {
+    if due_payment(self, sheet.opt_out, account_at(self, at)) == 0 {
+      own_round is none
+    } else {
+      own_round is some(number)
+        and number == due_round(self, sheet.opt_out, account_at(self, at))
+        and number <= 10
     }
   }
 
+  for round in 0..deepest_level + 1 {
+    invariant are_paid_up_to(self, sheet.opt_out, instructions, round, 0)
+
+    for at, own_round in rounds {
+      invariant are_paid_up_to(self, sheet.opt_out, instructions, round, at)
+
+      spec before = instructions
+      if own_round == u8(round) {
+        instruction = @instruction(at, sheet.links[at], Int(sheet.excesses[at]))
+        proof one_more_paid(self, sheet.opt_out, before, round, at, instruction)
+        instructions.push(instruction)
+      } else {
+        proof none_more_paid(self, sheet.opt_out, before, round, at)
+      }
+    }
+
+    proof round_is_paid(self, sheet.opt_out, instructions, round)
+  }
+
+  proof all_are_paid(self, sheet.opt_out, instructions)
   instructions
 }
 
@@ -405,6 +565,10 @@ fn round_of(link: Link, reason: Reason?, excess: i128) -> u8? {
 }
 
 fn Pool.instruction(self, at: Int, link: Link, excess: Int) -> Instruction {
+  proved require 0 <= at < @participants.size, is_link(self, at, link)
+  proved require excess != 0, excess != Int.min_value()
+  claim is_sweep_of(self, result, account_at(self, at), excess)
+
   if excess > 0 {
     Instruction { from: @id_at(at), to: @id_at(link.parent), amount: excess }
   } else {
@@ -416,9 +580,30 @@ fn Pool.instruction(self, at: Int, link: Link, excess: Int) -> Instruction {
 // once, however many others it's tested against.
 type Blocklist { numbers: Map<EntityKey, Int>, pairs: Set<(Int, Int)> }
 
-fn Blocklist.new(blocked_pairs: Set<(Entity, Entity)>) -> Blocklist {
+fn Blocklist.new(pool: Pool) -> Blocklist {
+  claim every first: Entity, second: Entity {
+    result.has(result.numbers.get(key_of(first)), result.numbers.get(key_of(second)))
+      == is_listed(pool, first, second)
+  }
+
   var numbers = Map<EntityKey, Int>(), pairs = Set<(Int, Int)>()
-  for (first, second) in blocked_pairs {
+  for (first, second) in pool.blocked_pairs {
+    invariant every _, number in numbers { 0 <= number < numbers.size }
+    invariant every one, number in numbers {
+      every other, other_number in numbers { (one == other) == (number == other_number) }
+    }
+
+    invariant every pair in pairs { pair.0 < numbers.size and pair.1 < numbers.size }
+    invariant every one: EntityKey, other: EntityKey {
+      (numbers.get(one) is some(a)
+          and numbers.get(other) is some(b)
+          and pairs.has((min(a, b), max(a, b))))
+        == any pair in pool.blocked_pairs {
+          ends = (key_of(pair.0), key_of(pair.1))
+          not _rest.has(pair) and (ends == (one, other) or ends == (other, one))
+        }
+    }
+
     first_number = numbers.get_or_insert(first.key(), numbers.size)
     second_number = numbers.get_or_insert(second.key(), numbers.size)
     pairs.add((min(first_number, second_number), max(first_number, second_number)))
@@ -438,7 +623,7 @@ fn Blocklist.has(self, first: Int?, second: Int?) -> Bool {
 type EntityKey { bytes: List<u8> }
 
 fn Entity.key(self) -> EntityKey {
-  claim result.bytes == plain_spelling(self)
+  claim result == key_of(self)
 
   // This isn't `is_space`, which would leave out a form feed too.
   kept = Text(self).bytes.filter(byte => byte is not ' ' | '\t' | '\r' | '\n')
@@ -703,19 +888,20 @@ pub spec fn due_excess(pool: Pool, opt_out: OptOut, id: AccountId) -> Int {
 pub spec fn due_from_children(pool: Pool, opt_out: OptOut, id: AccountId) -> Int {
   opaque
 
-  decreases 10 - level_of(pool, id)
+  due_from(pool, opt_out, id, pool.participants.keys())
+}
 
-  pool.participants.keys().sum(child => {
-    if pool.participants.has(child)
-        and parent_in(pool, child) == id
-        and due_reason(pool, opt_out, child) is none {
-      opening_balance(pool, child)
-        + due_from_children(pool, opt_out, child)
-        - target_of(pool, child)
-    } else {
-      0
-    }
-  })
+// The same, from just those of its children that are among `ids`.
+pub spec fn due_from(pool: Pool, opt_out: OptOut, id: AccountId, ids: [AccountId]) -> Int {
+  decreases (10 - level_of(pool, id), ids.size)
+
+  child = ids.last() else return 0
+  from_others = due_from(pool, opt_out, id, ids[..ids.size - 1])
+  is_child = pool.participants.has(child) and parent_in(pool, child) == id
+  if not is_child or due_reason(pool, opt_out, child) is not none { return from_others }
+
+  from_its_children = due_from(pool, opt_out, child, pool.participants.keys())
+  from_others + opening_balance(pool, child) + from_its_children - target_of(pool, child)
 }
 
 // Why a participant's sweep should be held back, if it has one.
@@ -735,6 +921,7 @@ pub spec fn due_block(pool: Pool, id: AccountId) -> Reason? {
 // The nearest account above `start` that `id` is blocked with.
 pub spec fn blocker_above(pool: Pool, id: AccountId, start: AccountId) -> AccountId? {
   decreases level_of(pool, start)
+  claim if result is some(above) { are_blocked(pool, id, above) and is_account(pool, above) }
 
   if not pool.participants.has(start) { return none }
   parent = parent_in(pool, start)
@@ -784,6 +971,10 @@ pub spec fn position_in(pool: Pool, id: AccountId) -> Int {
   pool.participants.position(id) else pool.participants.size
 }
 
+pub spec fn is_account(pool: Pool, id: AccountId) -> Bool {
+  id == pool.header.id or pool.participants.has(id)
+}
+
 pub spec fn opening_balance(pool: Pool, id: AccountId) -> Int {
   if id == pool.header.id { pool.header.balance } else { pool.participants.get(id)?.balance else 0 }
 }
@@ -831,4 +1022,161 @@ pub spec fn inflow(instruction: Instruction, id: AccountId) -> Int {
   received = if instruction.to == id { instruction.amount } else { 0 }
   paid = if instruction.from == id { instruction.amount } else { 0 }
   received - paid
+}
+
+// The rest is what only the proofs need. These terms tie the planner's lists to the accounts.
+
+spec fn account_at(pool: Pool, at: Int) -> AccountId {
+  pool.participants.keys().get(at) else pool.header.id
+}
+
+spec fn are_links(pool: Pool, links: [Link]) -> Bool {
+  links.size == pool.participants.size and every at, link in links { is_link(pool, at, link) }
+}
+
+spec fn is_link(pool: Pool, at: Int, link: Link) -> Bool {
+  id = account_at(pool, at)
+  (0 <= link.parent < at or link.parent == pool.participants.size)
+    and account_at(pool, link.parent) == parent_in(pool, id)
+    and link.level == level_of(pool, id)
+    and 1 <= link.level <= 10
+}
+
+spec fn are_due_reasons(pool: Pool, opt_out: OptOut, reasons: [Reason?]) -> Bool {
+  reasons.size == pool.participants.size
+    and every at, reason in reasons { reason == due_reason(pool, opt_out, account_at(pool, at)) }
+}
+
+spec fn are_due_excesses(pool: Pool, opt_out: OptOut, excesses: [i128]) -> Bool {
+  excesses.size == pool.participants.size + 1 and every at, excess in excesses {
+    excess == due_excess(pool, opt_out, account_at(pool, at)) and magnitude(excess) <= 1 << 120
+  }
+}
+
+// What those of these accounts that are its children are due to pay it.
+spec fn paid_to(pool: Pool, opt_out: OptOut, id: AccountId, ids: [AccountId]) -> Int {
+  ids.sum(child => if parent_in(pool, child) == id { due_payment(pool, opt_out, child) } else { 0 })
+}
+
+spec fn is_worked_out(pool: Pool, sheet: Worksheet) -> Bool {
+  are_links(pool, sheet.links)
+    and are_due_reasons(pool, sheet.opt_out, sheet.reasons)
+    and are_due_excesses(pool, sheet.opt_out, sheet.excesses)
+}
+
+spec fn every_sweep_fits(sheet: Worksheet) -> Bool {
+  every at, excess in sheet.excesses {
+    at == sheet.links.size or magnitude(excess) <= Int.max_value()
+  }
+}
+
+spec fn magnitude(amount: Int) -> Int { max(amount, -amount) }
+
+spec fn key_of(entity: Entity) -> EntityKey { EntityKey { bytes: plain_spelling(entity) } }
+
+proof fn from_children_is_a_sum(pool: Pool, opt_out: OptOut, id: AccountId) {
+  claim due_from_children(pool, opt_out, id) == paid_to(pool, opt_out, id, pool.participants.keys())
+
+  due_from_is_a_sum(pool, opt_out, id, pool.participants.keys())
+}
+
+proof fn due_from_is_a_sum(pool: Pool, opt_out: OptOut, id: AccountId, ids: [AccountId]) {
+  claim due_from(pool, opt_out, id, ids) == paid_to(pool, opt_out, id, ids)
+
+  if ids.size > 0 { due_from_is_a_sum(pool, opt_out, id, ids[..ids.size - 1]) }
+}
+
+proof fn children_come_later(pool: Pool, opt_out: OptOut, at: Int) {
+  require 0 <= at < pool.participants.size
+
+  spec id = account_at(pool, at)
+  claim due_from_children(pool, opt_out, id)
+    == paid_to(pool, opt_out, id, pool.participants.keys()[at + 1..])
+
+  ids = pool.participants.keys()
+  from_children_is_a_sum(pool, opt_out, id)
+  prove every child in ids[..at + 1] { parent_in(pool, child) != id }
+  prove paid_to(pool, opt_out, id, ids[..at + 1]) == 0
+  prove ids == ids[..at + 1] + ids[at + 1..]
+}
+
+spec fn due_round(pool: Pool, opt_out: OptOut, id: AccountId) -> Int {
+  if due_payment(pool, opt_out, id) > 0 { 10 - level_of(pool, id) } else { 10 }
+}
+
+// The account is due to sweep, in an earlier round or from an earlier position in this one.
+spec fn is_paid_before(pool: Pool, opt_out: OptOut, id: AccountId, round: Int, at: Int) -> Bool {
+  own_round = due_round(pool, opt_out, id)
+  due_payment(pool, opt_out, id) != 0
+    and (own_round < round or (own_round == round and position_in(pool, id) < at))
+}
+
+// The instructions are just those that are due before this round gets to this position, in order.
+spec fn are_paid_up_to(
+  pool: Pool,
+  opt_out: OptOut,
+  instructions: [Instruction],
+  round: Int,
+  at: Int,
+) -> Bool {
+  opaque
+
+  are_in_paying_order(pool, instructions)
+    and (every each in instructions {
+      is_due_instruction(pool, opt_out, each)
+        and is_paid_before(pool, opt_out, swept_by(pool, each), round, at)
+    })
+    and every id, _ in pool.participants {
+      times_swept(pool, instructions, id)
+        == if is_paid_before(pool, opt_out, id, round, at) { 1 } else { 0 }
+    }
+}
+
+proof fn one_more_paid(
+  pool: Pool,
+  opt_out: OptOut,
+  instructions: [Instruction],
+  round: Int,
+  at: Int,
+  next: Instruction,
+) {
+  require are_paid_up_to(pool, opt_out, instructions, round, at), 0 <= at < pool.participants.size
+  require is_sweep_of(
+    pool,
+    next,
+    account_at(pool, at),
+    due_payment(pool, opt_out, account_at(pool, at)),
+  )
+  require due_round(pool, opt_out, account_at(pool, at)) == round
+
+  claim are_paid_up_to(pool, opt_out, instructions + [next], round, at + 1)
+
+  prove swept_by(pool, next) == account_at(pool, at)
+  prove every each in instructions { goes_before(pool, each, next) }
+}
+
+proof fn none_more_paid(
+  pool: Pool,
+  opt_out: OptOut,
+  instructions: [Instruction],
+  round: Int,
+  at: Int,
+) {
+  require are_paid_up_to(pool, opt_out, instructions, round, at), 0 <= at < pool.participants.size
+  require due_payment(pool, opt_out, account_at(pool, at)) == 0
+    or due_round(pool, opt_out, account_at(pool, at)) != round
+
+  claim are_paid_up_to(pool, opt_out, instructions, round, at + 1)
+}
+
+proof fn round_is_paid(pool: Pool, opt_out: OptOut, instructions: [Instruction], round: Int) {
+  require are_paid_up_to(pool, opt_out, instructions, round, pool.participants.size)
+
+  claim are_paid_up_to(pool, opt_out, instructions, round + 1, 0)
+}
+
+proof fn all_are_paid(pool: Pool, opt_out: OptOut, instructions: [Instruction]) {
+  require are_paid_up_to(pool, opt_out, instructions, 11, 0)
+
+  claim are_due_instructions(pool, opt_out, instructions), are_in_paying_order(pool, instructions)
 }
