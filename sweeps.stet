@@ -242,6 +242,7 @@ fn Pool.build_plan(self, opt_out: OptOut) -> Plan fails Refusal {
   sheet = @worksheet(opt_out)
   if not opt_out.allow_negative {
     overdrawn = @overdrawn_accounts(sheet)
+    proof childless_overdrafts_start_negative(self, opt_out, overdrawn)
     if not overdrawn.is_empty() { fail :overdrawn(overdrawn) }
   }
 
@@ -250,7 +251,12 @@ fn Pool.build_plan(self, opt_out: OptOut) -> Plan fails Refusal {
   }
 
   balances = @balances(sheet) else fail :header_out_of_range
-  Plan { instructions: @instructions(sheet), balances, held_back: @held_back(sheet) }
+  plan = Plan { instructions: @instructions(sheet), balances, held_back: @held_back(sheet) }
+  proof due_plan_keeps_the_total(self, opt_out, plan)
+  proof due_plan_follows_the_rules(self, opt_out, plan)
+  proof due_plan_never_overdraws(self, opt_out, plan)
+  proof due_plan_crosses_no_block(self, opt_out, plan)
+  plan
 }
 
 // What each part of the plan is read from. Each list has an item for each position.
@@ -1179,4 +1185,276 @@ proof fn all_are_paid(pool: Pool, opt_out: OptOut, instructions: [Instruction]) 
   require are_paid_up_to(pool, opt_out, instructions, 11, 0)
 
   claim are_due_instructions(pool, opt_out, instructions), are_in_paying_order(pool, instructions)
+}
+
+// These lemmas show that the plan that's due does none of the harms that the claims rule out.
+
+proof fn due_plan_keeps_the_total(pool: Pool, opt_out: OptOut, plan: Plan) {
+  require is_due_plan(pool, opt_out, plan)
+
+  claim conserves_total(pool, plan)
+
+  ids = pool.participants.keys()
+  accounts = ids + [pool.header.id]
+
+  // Whatever an account pays, its parent receives.
+  prove every id in accounts {
+    due_from_children(pool, opt_out, id) == paid_to(pool, opt_out, id, ids)
+  } by {
+    from_children_is_a_sum(pool, opt_out, id)
+  }
+
+  prove every child in ids {
+    due_payment(pool, opt_out, child) == accounts.sum(id => if parent_in(pool, child) == id {
+      due_payment(pool, opt_out, child)
+    } else {
+      0
+    })
+  } by {
+    sum_at_one_id(pool, parent_in(pool, child), due_payment(pool, opt_out, child))
+  }
+
+  sum_by_rows_or_columns(
+    accounts,
+    ids,
+    (id, child) => if parent_in(pool, child) == id { due_payment(pool, opt_out, child) } else { 0 },
+    id => due_from_children(pool, opt_out, id),
+    child => due_payment(pool, opt_out, child),
+  )
+
+  prove accounts.sum(id => due_balance(pool, opt_out, id))
+    == accounts.sum(id => opening_balance(pool, id))
+      + accounts.sum(id => due_from_children(pool, opt_out, id))
+      - accounts.sum(id => due_payment(pool, opt_out, id))
+  prove accounts.sum(id => due_payment(pool, opt_out, id))
+    == ids.sum(id => due_payment(pool, opt_out, id))
+  prove plan.balances.entry_list().map(entry => entry.value)
+    == accounts.map(id => due_balance(pool, opt_out, id))
+  prove maps.sum(plan.balances, balance => balance)
+    == accounts.sum(id => due_balance(pool, opt_out, id))
+  prove pool.participants.entry_list().map(entry => entry.value.balance)
+    == ids.map(id => opening_balance(pool, id))
+  prove maps.sum(pool.participants, each => each.balance)
+    == ids.sum(id => opening_balance(pool, id))
+}
+
+// Each account is in the pool just once.
+proof fn sum_at_one_id(pool: Pool, one: AccountId, amount: Int) {
+  spec ids = pool.participants.keys()
+
+  claim ids.sum(id => if one == id { amount } else { 0 })
+    == if pool.participants.has(one) { amount } else { 0 }
+
+  if pool.participants.position(one) is some(at) {
+    sum_differs_at(ids, at, id => if one == id { amount } else { 0 }, _ => 0)
+  }
+}
+
+proof fn due_plan_follows_the_rules(pool: Pool, opt_out: OptOut, plan: Plan) {
+  require is_due_plan(pool, opt_out, plan)
+
+  claim follows_the_rules(pool, opt_out, plan)
+
+  prove every id: AccountId {
+    if is_account(pool, id) {
+      plan.balances.get(id) == due_balance(pool, opt_out, id)
+    } else {
+      not plan.balances.has(id)
+    }
+  } by {
+    balance_is_due(pool, opt_out, plan.balances, id)
+  }
+
+  prove every id: AccountId {
+    net_inflow(plan.instructions, id)
+      == due_from_children(pool, opt_out, id) - due_payment(pool, opt_out, id)
+  } by {
+    inflow_is_due(pool, opt_out, plan.instructions, id)
+  }
+
+  prove every id, held in plan.held_back { is_first_reason(pool, opt_out, id, held.reason) } by {
+    due_reason_is_true(pool, opt_out, id)
+  }
+
+  prove reaches_targets(pool, plan)
+  prove instructions_leave_balances(pool, plan)
+  prove each_instruction_joins_a_parent(pool, plan)
+  prove explains_held_sweeps(pool, opt_out, plan)
+}
+
+proof fn balance_is_due(pool: Pool, opt_out: OptOut, balances: Map<AccountId, Int>, id: AccountId) {
+  require are_due_balances(pool, opt_out, balances)
+
+  claim if is_account(pool, id) {
+    balances.get(id) == due_balance(pool, opt_out, id)
+  } else {
+    not balances.has(id)
+  }
+
+  prove balances.has(id) == balances.keys().has(id)
+  prove pool.participants.has(id) == pool.participants.keys().has(id)
+}
+
+proof fn inflow_is_due(pool: Pool, opt_out: OptOut, instructions: [Instruction], id: AccountId) {
+  require are_due_instructions(pool, opt_out, instructions)
+
+  claim net_inflow(instructions, id)
+    == due_from_children(pool, opt_out, id) - due_payment(pool, opt_out, id)
+
+  ids = pool.participants.keys()
+  prove every each in instructions {
+    inflow(each, id) == ids.sum(child => if swept_by(pool, each) == child {
+      due_inflow(pool, opt_out, child, id)
+    } else {
+      0
+    })
+  } by {
+    sum_at_one_id(pool, swept_by(pool, each), inflow(each, id))
+    prove inflow(each, id) == due_inflow(pool, opt_out, swept_by(pool, each), id)
+    sum_same(
+      ids,
+      child => if swept_by(pool, each) == child { due_inflow(pool, opt_out, child, id) } else { 0 },
+      child => if swept_by(pool, each) == child { inflow(each, id) } else { 0 },
+    )
+  }
+
+  prove every child in ids {
+    due_inflow(pool, opt_out, child, id)
+      == instructions.sum(each => if swept_by(pool, each) == child {
+        due_inflow(pool, opt_out, child, id)
+      } else {
+        0
+      })
+  } by {
+    sum_at_one_sweep(pool, instructions, child, due_inflow(pool, opt_out, child, id))
+  }
+
+  sum_by_rows_or_columns(
+    instructions,
+    ids,
+    (each, child) => if swept_by(pool, each) == child {
+      due_inflow(pool, opt_out, child, id)
+    } else {
+      0
+    },
+    each => inflow(each, id),
+    child => due_inflow(pool, opt_out, child, id),
+  )
+
+  from_children_is_a_sum(pool, opt_out, id)
+  sum_at_one_id(pool, id, due_payment(pool, opt_out, id))
+  prove ids.sum(child => due_inflow(pool, opt_out, child, id))
+    == paid_to(pool, opt_out, id, ids)
+      - ids.sum(child => if id == child { due_payment(pool, opt_out, id) } else { 0 })
+}
+
+// What one account's sweep is due to bring into another, or into itself.
+spec fn due_inflow(pool: Pool, opt_out: OptOut, swept: AccountId, id: AccountId) -> Int {
+  received = if parent_in(pool, swept) == id { due_payment(pool, opt_out, swept) } else { 0 }
+  paid = if id == swept { due_payment(pool, opt_out, id) } else { 0 }
+  received - paid
+}
+
+proof fn sum_at_one_sweep(pool: Pool, instructions: [Instruction], id: AccountId, amount: Int) {
+  spec total = instructions.sum(each => if swept_by(pool, each) == id { amount } else { 0 })
+
+  claim if times_swept(pool, instructions, id) == 0 { total == 0 }
+  claim if times_swept(pool, instructions, id) == 1 { total == amount }
+
+  if instructions.size > 0 {
+    sum_at_one_sweep(pool, instructions[..instructions.size - 1], id, amount)
+  }
+}
+
+// Once an account has paid, nothing more comes in. So it never holds less than it ends with.
+proof fn due_plan_never_overdraws(pool: Pool, opt_out: OptOut, plan: Plan) {
+  require follows_the_rules(pool, opt_out, plan)
+
+  claim if leaves_no_participant_negative(pool, plan) { never_overdraws(pool, plan) }
+
+  instructions = plan.instructions
+  prove every at, each in instructions {
+    net_inflow(instructions, each.from) <= net_inflow(instructions[..at], each.from) - each.amount
+  } by {
+    payer_receives_no_more(pool, opt_out, instructions, at)
+  }
+}
+
+proof fn payer_receives_no_more(pool: Pool, opt_out: OptOut, instructions: [Instruction], at: Int) {
+  require are_due_instructions(pool, opt_out, instructions), are_in_paying_order(pool, instructions)
+  require 0 <= at < instructions.size
+
+  spec paid = instructions[at]
+  claim net_inflow(instructions, paid.from)
+    <= net_inflow(instructions[..at], paid.from) - paid.amount
+
+  rest = instructions[at + 1..]
+  prove every later in rest { inflow(later, paid.from) <= 0 } by {
+    prove goes_before(pool, paid, later)
+    prove is_due_instruction(pool, opt_out, paid) and is_due_instruction(pool, opt_out, later)
+  }
+
+  prove net_inflow(rest, paid.from) <= 0
+  prove instructions == instructions[..at] + [paid] + rest
+  prove inflow(paid, paid.from) == -paid.amount
+}
+
+proof fn due_plan_crosses_no_block(pool: Pool, opt_out: OptOut, plan: Plan) {
+  require is_due_plan(pool, opt_out, plan)
+
+  claim opt_out.allow_blocked_pairs or sweeps_nothing_blocked_above(pool, plan)
+  claim opt_out.allow_blocked_pairs or joins_no_blocked_pair(pool, plan)
+
+  if not opt_out.allow_blocked_pairs {
+    prove every each in plan.instructions { is_clear_above(pool, swept_by(pool, each), 0) } by {
+      due_reason_is_true(pool, opt_out, swept_by(pool, each))
+    }
+
+    prove every each in plan.instructions {
+      not are_blocked(pool, swept_by(pool, each), parent_in(pool, swept_by(pool, each)))
+    } by {
+      prove is_above(pool, parent_in(pool, swept_by(pool, each)), swept_by(pool, each))
+    }
+  }
+}
+
+proof fn due_reason_is_true(pool: Pool, opt_out: OptOut, id: AccountId) {
+  claim match due_reason(pool, opt_out, id) {
+    some(reason) => is_first_reason(pool, opt_out, id, reason)
+    none => opt_out.allow_blocked_pairs or is_clear_above(pool, id, 0)
+  }
+
+  blocker_is_nearest(pool, id, id)
+}
+
+proof fn blocker_is_nearest(pool: Pool, id: AccountId, start: AccountId) {
+  decreases level_of(pool, start)
+
+  spec blocker = blocker_above(pool, id, start)
+  claim if blocker is some(above) { is_above(pool, above, start) }
+  claim every other: AccountId {
+    if is_above(pool, other, start) { level_of(pool, other) < level_of(pool, start) }
+  }
+
+  claim every other: AccountId {
+    if is_above(pool, other, start) and are_blocked(pool, id, other) {
+      blocker is some(above) and level_of(pool, other) <= level_of(pool, above)
+    }
+  }
+
+  if pool.participants.has(start) { blocker_is_nearest(pool, id, parent_in(pool, start)) }
+}
+
+proof fn childless_overdrafts_start_negative(pool: Pool, opt_out: OptOut, ids: [AccountId]) {
+  require not opt_out.allow_negative, every id in ids { would_end_negative(pool, opt_out, id) }
+
+  claim start_negative_or_have_children(pool, ids)
+
+  prove every id in ids {
+    if every child in pool.participants.keys() { parent_in(pool, child) != id } {
+      due_from_children(pool, opt_out, id) == 0
+    }
+  } by {
+    from_children_is_a_sum(pool, opt_out, id)
+  }
 }
