@@ -3,8 +3,12 @@
 // Every sweep is proved to meet `can_be_swept`, `explains_refusal` and `follows_the_rules`. These
 // lemmas show that those leave just one answer, and the same one for each spelling.
 
-import ./sweeps { AccountId, OptOut, Plan, Pool, Refusal }
+import ./sweeps { AccountId, Instruction, OptOut, Plan, Pool, Refusal }
 import ./sweeps { can_be_swept, explains_refusal, follows_the_rules, is_listed, is_same_entity }
+import ./sweeps { are_blocked, blocker_above, due_balance, due_excess, due_from, due_payment }
+import ./sweeps { due_reason, would_end_negative }
+import ./sweeps { are_due_instructions, are_in_paying_order, goes_before, is_due_instruction }
+import ./sweeps { level_of, opening_balance, parent_in, position_in, swept_by, target_of }
 
 // The two pools differ at most in how they spell their entities.
 pub spec fn is_respelling(pool: Pool, other: Pool) -> Bool {
@@ -33,6 +37,13 @@ pub proof fn spelling_changes_no_refusal(pool: Pool, other: Pool, opt_out: OptOu
       refusal == other_refusal
     }
   }
+
+  same_dues(pool, other, opt_out)
+  filter_same(
+    pool.participants.keys(),
+    id => would_end_negative(pool, opt_out, id),
+    id => would_end_negative(other, opt_out, id),
+  )
 }
 
 pub proof fn spelling_changes_no_plan(
@@ -46,4 +57,147 @@ pub proof fn spelling_changes_no_plan(
   require follows_the_rules(pool, opt_out, plan), follows_the_rules(other, opt_out, other_plan)
 
   claim plan == other_plan
+
+  same_dues(pool, other, opt_out)
+  same_instructions(pool, other, opt_out, plan.instructions, other_plan.instructions)
+  prove every id: AccountId { plan.balances.has(id) == plan.balances.keys().has(id) }
+  prove every id: AccountId {
+    other_plan.balances.has(id) == other_plan.balances.keys().has(id)
+  }
+
+  prove every id: AccountId { plan.balances.get(id) == other_plan.balances.get(id) }
+  prove plan.balances == other_plan.balances
+  prove every id: AccountId { plan.held_back.has(id) == other_plan.held_back.has(id) }
+  prove every id, held in plan.held_back { other_plan.held_back.get(id) == held }
+  prove plan.held_back == other_plan.held_back
+}
+
+// The two pools have the same accounts, in the same places and with the same amounts and blocks.
+spec fn have_same_accounts(pool: Pool, other: Pool) -> Bool {
+  pool.header.id == other.header.id
+    and pool.participants.keys() == other.participants.keys()
+    and (every id: AccountId {
+      pool.participants.has(id) == other.participants.has(id)
+        and position_in(pool, id) == position_in(other, id)
+        and parent_in(pool, id) == parent_in(other, id)
+        and level_of(pool, id) == level_of(other, id)
+        and opening_balance(pool, id) == opening_balance(other, id)
+        and target_of(pool, id) == target_of(other, id)
+    })
+    and every first: AccountId, second: AccountId {
+      are_blocked(pool, first, second) == are_blocked(other, first, second)
+    }
+}
+
+proof fn same_accounts(pool: Pool, other: Pool) {
+  require is_respelling(pool, other)
+
+  claim have_same_accounts(pool, other)
+
+  prove every id: AccountId { pool.participants.has(id) == other.participants.has(id) }
+  prove every id: AccountId { position_in(pool, id) == position_in(other, id) }
+  prove every id: AccountId { pool.nested.get(id) == other.nested.get(id) }
+}
+
+proof fn same_dues(pool: Pool, other: Pool, opt_out: OptOut) {
+  require is_respelling(pool, other)
+
+  claim have_same_accounts(pool, other)
+  claim every id: AccountId {
+    due_reason(pool, opt_out, id) == due_reason(other, opt_out, id)
+      and due_excess(pool, opt_out, id) == due_excess(other, opt_out, id)
+      and due_payment(pool, opt_out, id) == due_payment(other, opt_out, id)
+      and due_balance(pool, opt_out, id) == due_balance(other, opt_out, id)
+  }
+
+  same_accounts(pool, other)
+  prove every id: AccountId {
+    due_reason(pool, opt_out, id) == due_reason(other, opt_out, id)
+  } by {
+    same_blocker(pool, other, id, id)
+  }
+
+  prove every id: AccountId {
+    due_excess(pool, opt_out, id) == due_excess(other, opt_out, id)
+  } by {
+    same_from_children(pool, other, opt_out, id, pool.participants.keys())
+  }
+}
+
+proof fn same_blocker(pool: Pool, other: Pool, id: AccountId, start: AccountId) {
+  require have_same_accounts(pool, other)
+  decreases level_of(pool, start)
+
+  claim blocker_above(pool, id, start) == blocker_above(other, id, start)
+
+  if pool.participants.has(start) { same_blocker(pool, other, id, parent_in(pool, start)) }
+}
+
+proof fn same_from_children(
+  pool: Pool,
+  other: Pool,
+  opt_out: OptOut,
+  id: AccountId,
+  ids: [AccountId],
+) {
+  require have_same_accounts(pool, other)
+  require every each: AccountId {
+    due_reason(pool, opt_out, each) == due_reason(other, opt_out, each)
+  }
+
+  decreases (10 - level_of(pool, id), ids.size)
+
+  claim due_from(pool, opt_out, id, ids) == due_from(other, opt_out, id, ids)
+
+  if ids.last() is some(child) {
+    same_from_children(pool, other, opt_out, id, ids[..ids.size - 1])
+    if pool.participants.has(child) and parent_in(pool, child) == id {
+      same_from_children(pool, other, opt_out, child, pool.participants.keys())
+    }
+  }
+}
+
+// Both lists have the same instructions, and the paying order leaves no ties.
+proof fn same_instructions(
+  pool: Pool,
+  other: Pool,
+  opt_out: OptOut,
+  first: [Instruction],
+  second: [Instruction],
+) {
+  require have_same_accounts(pool, other)
+  require every id: AccountId {
+    due_payment(pool, opt_out, id) == due_payment(other, opt_out, id)
+  }
+
+  require are_due_instructions(pool, opt_out, first), are_in_paying_order(pool, first)
+  require are_due_instructions(other, opt_out, second), are_in_paying_order(other, second)
+
+  claim first == second
+
+  prove every each: Instruction {
+    is_due_instruction(pool, opt_out, each) == is_due_instruction(other, opt_out, each)
+  }
+
+  prove every each in first { second.has(each) } by {
+    has_what_is_due(other, opt_out, second, each)
+  }
+
+  prove every each in second { first.has(each) } by { has_what_is_due(pool, opt_out, first, each) }
+  prove are_in_paying_order(pool, second)
+
+  same_members_sorted(first, second, (a, b) => goes_before(pool, a, b))
+}
+
+proof fn has_what_is_due(
+  pool: Pool,
+  opt_out: OptOut,
+  instructions: [Instruction],
+  due: Instruction,
+) {
+  require are_due_instructions(pool, opt_out, instructions), is_due_instruction(pool, opt_out, due)
+
+  claim instructions.has(due)
+
+  prove any each in instructions { swept_by(pool, each) == swept_by(pool, due) }
 }
