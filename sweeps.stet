@@ -279,6 +279,8 @@ fn Pool.worksheet(self, opt_out: OptOut) -> Worksheet {
 // The planner knows each participant by its position in the order that they were added. The header
 // takes the position after the last.
 fn Pool.id_at(self, at: Int) -> read AccountId {
+  proved require 0 <= at <= @participants.size
+
   if at == @participants.size { @header.id } else { @participants.key_at(at) }
 }
 
@@ -409,8 +411,8 @@ fn Pool.excesses(
 
     // Settling an account only moves its excess, so none can grow past what they all started with.
     invariant excesses[..at].sum(excess => magnitude(excess)) + magnitude(excesses[links.size])
-      <= 1 << 120
-    invariant every excess in excesses { magnitude(excess) <= 1 << 120 }
+      <= excess_limit()
+    invariant every excess in excesses { magnitude(excess) <= excess_limit() }
 
     spec before = excesses
     proof children_come_later(self, opt_out, at)
@@ -469,6 +471,8 @@ fn Pool.overdrawn_accounts(self, sheet: Worksheet) -> List<AccountId> {
 
 // A participant whose sweep is held back keeps its excess.
 fn final_balance(participant: Participant, reason: Reason?, excess: i128) -> i128 {
+  proved require magnitude(excess) <= excess_limit()
+
   participant.rule.target() + if reason is none { 0 } else { excess }
 }
 
@@ -566,6 +570,8 @@ fn Pool.instructions(self, sheet: Worksheet) -> List<Instruction> {
 // When a sweep is paid, if it is. Each level pays its parents in a round of its own, from the
 // deepest, and then one more round funds every level.
 fn round_of(link: Link, reason: Reason?, excess: i128) -> u8? {
+  proved require 1 <= link.level <= deepest_level
+
   if excess == 0 or reason is not none { return none }
   u8(if excess > 0 { deepest_level - link.level } else { deepest_level })
 }
@@ -1055,7 +1061,8 @@ spec fn are_due_reasons(pool: Pool, opt_out: OptOut, reasons: [Reason?]) -> Bool
 
 spec fn are_due_excesses(pool: Pool, opt_out: OptOut, excesses: [i128]) -> Bool {
   excesses.size == pool.participants.size + 1 and every at, excess in excesses {
-    excess == due_excess(pool, opt_out, account_at(pool, at)) and magnitude(excess) <= 1 << 120
+    excess == due_excess(pool, opt_out, account_at(pool, at))
+      and magnitude(excess) <= excess_limit()
   }
 }
 
@@ -1075,6 +1082,9 @@ spec fn every_sweep_fits(sheet: Worksheet) -> Bool {
     at == sheet.links.size or magnitude(excess) <= Int.max_value()
   }
 }
+
+// This is more than all of a pool's excesses can add up to, and well within an i128.
+spec fn excess_limit() -> Int { 1 << 120 }
 
 spec fn magnitude(amount: Int) -> Int { max(amount, -amount) }
 
