@@ -183,6 +183,7 @@ proof fn same_instructions(
     has_what_is_due(other, opt_out, second, each)
   }
 
+  // The same goes the other way.
   prove every each in second { first.has(each) } by { has_what_is_due(pool, opt_out, first, each) }
   prove are_in_paying_order(pool, second)
 
@@ -198,6 +199,4 @@ proof fn has_what_is_due(
   require are_due_instructions(pool, opt_out, instructions), is_due_instruction(pool, opt_out, due)
 
   claim instructions.has(due)
-
-  prove any each in instructions { swept_by(pool, each) == swept_by(pool, due) }
 }

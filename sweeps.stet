@@ -38,8 +38,7 @@ pub type Pool {
   pub readonly participants: Map<AccountId, Participant>,
   pub readonly blocked_pairs: Set<(Entity, Entity)>,
 
-  // This leaves out the header's own children, so that a pool with no sub-header pays nothing for
-  // it.
+  // The accounts that are under a sub-header. The header's own children aren't listed.
   pub readonly nested: Map<AccountId, Place>,
 }
   claim not @participants.has(@header.id)
@@ -259,7 +258,8 @@ fn Pool.build_plan(self, opt_out: OptOut) -> Plan fails Refusal {
   plan
 }
 
-// What each part of the plan is read from. Each list has an item for each position.
+// What each part of the plan is read from. The lists go by position, and only `excesses` has an
+// item for the header.
 type Worksheet {
   links: List<Link>,
   reasons: List<Reason?>,
@@ -414,29 +414,11 @@ fn Pool.excesses(
       <= excess_limit()
     invariant every excess in excesses { magnitude(excess) <= excess_limit() }
 
-    spec before = excesses
     proof children_come_later(self, opt_out, at)
     prove excesses[at] == due_excess(self, opt_out, account_at(self, at))
-    prove every i in 0..links.size + 1 {
-      (account_at(self, i) == parent_in(self, account_at(self, at))) == (i == links[at].parent)
-    }
-
     prove @participants.keys()[at..] == [account_at(self, at)] + @participants.keys()[at + 1..]
-    prove every id: AccountId {
-      paid_to(self, opt_out, id, @participants.keys()[at..])
-        == paid_to(self, opt_out, id, @participants.keys()[at + 1..])
-          + if parent_in(self, account_at(self, at)) == id {
-            due_payment(self, opt_out, account_at(self, at))
-          } else {
-            0
-          }
-    }
-
-    prove before[..at + 1].sum(excess => magnitude(excess))
-      == before[..at].sum(excess => magnitude(excess)) + magnitude(before[at])
-    prove before[..at].sum(excess => magnitude(excess)) >= 0
     prove every i in 0..at {
-      magnitude(before[i]) <= before[..at].sum(excess => magnitude(excess))
+      magnitude(excesses[i]) <= excesses[..at].sum(excess => magnitude(excess))
     }
 
     if reasons[at] is none { excesses[links[at].parent] += excesses[at] }
@@ -533,7 +515,6 @@ fn Pool.instructions(self, sheet: Worksheet) -> List<Instruction> {
     sheet.links.size,
     at => round_of(sheet.links[at], sheet.reasons[at], sheet.excesses[at]),
   )
-  var instructions = List<Instruction>()
   prove every at, own_round in rounds {
     if due_payment(self, sheet.opt_out, account_at(self, at)) == 0 {
       own_round is none
@@ -544,6 +525,7 @@ fn Pool.instructions(self, sheet: Worksheet) -> List<Instruction> {
     }
   }
 
+  var instructions = List<Instruction>()
   for round in 0..deepest_level + 1 {
     invariant are_paid_up_to(self, sheet.opt_out, instructions, round, 0)
 
@@ -559,11 +541,8 @@ fn Pool.instructions(self, sheet: Worksheet) -> List<Instruction> {
         proof none_more_paid(self, sheet.opt_out, before, round, at)
       }
     }
-
-    proof round_is_paid(self, sheet.opt_out, instructions, round)
   }
 
-  proof all_are_paid(self, sheet.opt_out, instructions)
   instructions
 }
 
@@ -1092,14 +1071,6 @@ spec fn key_of(entity: Entity) -> EntityKey { EntityKey { bytes: plain_spelling(
 
 proof fn from_children_is_a_sum(pool: Pool, opt_out: OptOut, id: AccountId) {
   claim due_from_children(pool, opt_out, id) == paid_to(pool, opt_out, id, pool.participants.keys())
-
-  due_from_is_a_sum(pool, opt_out, id, pool.participants.keys())
-}
-
-proof fn due_from_is_a_sum(pool: Pool, opt_out: OptOut, id: AccountId, ids: [AccountId]) {
-  claim due_from(pool, opt_out, id, ids) == paid_to(pool, opt_out, id, ids)
-
-  if ids.size > 0 { due_from_is_a_sum(pool, opt_out, id, ids[..ids.size - 1]) }
 }
 
 proof fn children_come_later(pool: Pool, opt_out: OptOut, at: Int) {
@@ -1109,11 +1080,7 @@ proof fn children_come_later(pool: Pool, opt_out: OptOut, at: Int) {
   claim due_from_children(pool, opt_out, id)
     == paid_to(pool, opt_out, id, pool.participants.keys()[at + 1..])
 
-  ids = pool.participants.keys()
   from_children_is_a_sum(pool, opt_out, id)
-  prove every child in ids[..at + 1] { parent_in(pool, child) != id }
-  prove paid_to(pool, opt_out, id, ids[..at + 1]) == 0
-  prove ids == ids[..at + 1] + ids[at + 1..]
 }
 
 spec fn due_round(pool: Pool, opt_out: OptOut, id: AccountId) -> Int {
@@ -1185,18 +1152,6 @@ proof fn none_more_paid(
   claim are_paid_up_to(pool, opt_out, instructions, round, at + 1)
 }
 
-proof fn round_is_paid(pool: Pool, opt_out: OptOut, instructions: [Instruction], round: Int) {
-  require are_paid_up_to(pool, opt_out, instructions, round, pool.participants.size)
-
-  claim are_paid_up_to(pool, opt_out, instructions, round + 1, 0)
-}
-
-proof fn all_are_paid(pool: Pool, opt_out: OptOut, instructions: [Instruction]) {
-  require are_paid_up_to(pool, opt_out, instructions, 11, 0)
-
-  claim are_due_instructions(pool, opt_out, instructions), are_in_paying_order(pool, instructions)
-}
-
 // These lemmas show that the plan that's due does none of the harms that the claims rule out.
 
 proof fn due_plan_keeps_the_total(pool: Pool, opt_out: OptOut, plan: Plan) {
@@ -1254,10 +1209,6 @@ proof fn sum_at_one_id(pool: Pool, one: AccountId, amount: Int) {
 
   claim ids.sum(id => if one == id { amount } else { 0 })
     == if pool.participants.has(one) { amount } else { 0 }
-
-  if pool.participants.position(one) is some(at) {
-    sum_differs_at(ids, at, id => if one == id { amount } else { 0 }, _ => 0)
-  }
 }
 
 proof fn due_plan_follows_the_rules(pool: Pool, opt_out: OptOut, plan: Plan) {
@@ -1300,9 +1251,6 @@ proof fn balance_is_due(pool: Pool, opt_out: OptOut, balances: Map<AccountId, In
   } else {
     not balances.has(id)
   }
-
-  prove balances.has(id) == balances.keys().has(id)
-  prove pool.participants.has(id) == pool.participants.keys().has(id)
 }
 
 proof fn inflow_is_due(pool: Pool, opt_out: OptOut, instructions: [Instruction], id: AccountId) {
@@ -1321,22 +1269,6 @@ proof fn inflow_is_due(pool: Pool, opt_out: OptOut, instructions: [Instruction],
   } by {
     sum_at_one_id(pool, swept_by(pool, each), inflow(each, id))
     prove inflow(each, id) == due_inflow(pool, opt_out, swept_by(pool, each), id)
-    sum_same(
-      ids,
-      child => if swept_by(pool, each) == child { due_inflow(pool, opt_out, child, id) } else { 0 },
-      child => if swept_by(pool, each) == child { inflow(each, id) } else { 0 },
-    )
-  }
-
-  prove every child in ids {
-    due_inflow(pool, opt_out, child, id)
-      == instructions.sum(each => if swept_by(pool, each) == child {
-        due_inflow(pool, opt_out, child, id)
-      } else {
-        0
-      })
-  } by {
-    sum_at_one_sweep(pool, instructions, child, due_inflow(pool, opt_out, child, id))
   }
 
   sum_by_rows_or_columns(
@@ -1353,9 +1285,6 @@ proof fn inflow_is_due(pool: Pool, opt_out: OptOut, instructions: [Instruction],
 
   from_children_is_a_sum(pool, opt_out, id)
   sum_at_one_id(pool, id, due_payment(pool, opt_out, id))
-  prove ids.sum(child => due_inflow(pool, opt_out, child, id))
-    == paid_to(pool, opt_out, id, ids)
-      - ids.sum(child => if id == child { due_payment(pool, opt_out, id) } else { 0 })
 }
 
 // What one account's sweep is due to bring into another, or into itself.
@@ -1363,17 +1292,6 @@ spec fn due_inflow(pool: Pool, opt_out: OptOut, swept: AccountId, id: AccountId)
   received = if parent_in(pool, swept) == id { due_payment(pool, opt_out, swept) } else { 0 }
   paid = if id == swept { due_payment(pool, opt_out, id) } else { 0 }
   received - paid
-}
-
-proof fn sum_at_one_sweep(pool: Pool, instructions: [Instruction], id: AccountId, amount: Int) {
-  spec total = instructions.sum(each => if swept_by(pool, each) == id { amount } else { 0 })
-
-  claim if times_swept(pool, instructions, id) == 0 { total == 0 }
-  claim if times_swept(pool, instructions, id) == 1 { total == amount }
-
-  if instructions.size > 0 {
-    sum_at_one_sweep(pool, instructions[..instructions.size - 1], id, amount)
-  }
 }
 
 // Once an account has paid, nothing more comes in. So it never holds less than it ends with.
@@ -1399,14 +1317,7 @@ proof fn payer_receives_no_more(pool: Pool, opt_out: OptOut, instructions: [Inst
     <= net_inflow(instructions[..at], paid.from) - paid.amount
 
   rest = instructions[at + 1..]
-  prove every later in rest { inflow(later, paid.from) <= 0 } by {
-    prove goes_before(pool, paid, later)
-    prove is_due_instruction(pool, opt_out, paid) and is_due_instruction(pool, opt_out, later)
-  }
-
-  prove net_inflow(rest, paid.from) <= 0
-  prove instructions == instructions[..at] + [paid] + rest
-  prove inflow(paid, paid.from) == -paid.amount
+  prove every later in rest { inflow(later, paid.from) <= 0 }
 }
 
 proof fn due_plan_crosses_no_block(pool: Pool, opt_out: OptOut, plan: Plan) {
@@ -1418,12 +1329,6 @@ proof fn due_plan_crosses_no_block(pool: Pool, opt_out: OptOut, plan: Plan) {
   if not opt_out.allow_blocked_pairs {
     prove every each in plan.instructions { is_clear_above(pool, swept_by(pool, each), 0) } by {
       due_reason_is_true(pool, opt_out, swept_by(pool, each))
-    }
-
-    prove every each in plan.instructions {
-      not are_blocked(pool, swept_by(pool, each), parent_in(pool, swept_by(pool, each)))
-    } by {
-      prove is_above(pool, parent_in(pool, swept_by(pool, each)), swept_by(pool, each))
     }
   }
 }
@@ -1459,12 +1364,4 @@ proof fn childless_overdrafts_start_negative(pool: Pool, opt_out: OptOut, ids: [
   require not opt_out.allow_negative, every id in ids { would_end_negative(pool, opt_out, id) }
 
   claim start_negative_or_have_children(pool, ids)
-
-  prove every id in ids {
-    if every child in pool.participants.keys() { parent_in(pool, child) != id } {
-      due_from_children(pool, opt_out, id) == 0
-    }
-  } by {
-    from_children_is_a_sum(pool, opt_out, id)
-  }
 }
