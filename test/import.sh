@@ -47,13 +47,15 @@ fn main() {
   var pool = sweeps.Pool(sweeps.Header { id: "HQ", entity: "Parent", balance: 0 })
   pool.add("A", sweeps.Participant { entity: "Sub", balance: 10, rule: :threshold(-5) })
   pool.add("B", sweeps.Participant { entity: "Fenced", balance: 20, rule: :zero_balance })
+  pool.add("C", sweeps.Participant { entity: "Fenced", balance: 7, rule: :zero_balance }, parent: "A")
+  if pool.parent_of("C") != "A" { panic("C should be under A") }
   pool.block("Parent", "Fenced")
   opt_out = sweeps.OptOut { allow_negative: true, allow_blocked_pairs: true }
   Console.print("{pool.sweep().balances["HQ"]} {pool.sweep_with_opt_out(opt_out).balances["HQ"]}")
 }
 END
   stet build src/main.stet --dev -o program
-  test "$(./program)" = '0 35'
+  test "$(./program)" = '0 42'
 
   printf '\nlimits\n  nobody may use %s.Pool.sweep_with_opt_out\n' "$name" >> package.stet
   if stet build src/main.stet --dev -o program > refusal 2>&1; then
