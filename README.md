@@ -1,5 +1,5 @@
 # sweeps
-A Stet package that turns a cash pool's end-of-day balances into zero-balance and threshold sweeps. It returns the instructions, the balances that they leave, and every sweep that it held back, with the reason. By default, no participant ends negative, and no instruction joins a blocked pair of legal entities.
+A Stet package that turns a cash pool's end-of-day balances into zero-balance and threshold sweeps. It returns the instructions, the balances that they leave, and every sweep that it held back, with the reason. Accounts sweep with the header, or through sub-headers. By default, no participant ends negative, and no account sweeps while its legal entity is blocked with that of an account above it.
 
 ## Using it
 In your project, run `stet add DIR treasury/sweeps`, where DIR is this folder. The package only computes, so it needs no grants.
@@ -40,15 +40,39 @@ That's demo/main.stet, and it prints:
 | Call | What it does | It fails with |
 |-|-|-|
 | `Pool(header)` | Starts a pool. The header may end negative | |
-| `pool.add(id, participant)` | Adds an account, whose rule is `:zero_balance` or `:threshold(target)` | `:duplicate(id)`, or `:sweep_too_large(id)` if its sweep doesn't fit in an Int |
+| `pool.add(id, participant)` | Adds an account, whose rule is `:zero_balance` or `:threshold(target)` | `:duplicate(id)`, or `:sweep_too_large(id)` if the gap between its balance and its target doesn't fit in an Int |
+| `pool.add(id, participant, parent: other)` | Adds an account under the header or a participant | Those, and then `:unknown_parent(id)`, or `:too_deep(id)` past level 10 |
+| `pool.parent_of(id)` | Returns a participant's parent, and none for any other id | |
 | `pool.block(first, second)` | Bars sweeps between two entities, in both directions | |
-| `pool.sweep()` | Returns the plan | `:overdrawn(ids)`, or `:header_out_of_range` if the header's new balance doesn't fit in an Int |
+| `pool.sweep()` | Returns the plan | `:overdrawn(ids)`, or `:header_out_of_range` if the header's new balance, or a sub-header's new balance or sweep, doesn't fit in an Int |
 
 - Amounts are Ints, in the minor units of one currency. Use a pool for each currency.
 - Account ids are compared exactly. Entities are compared as the next section says.
-- Instructions that pay the header come first, and then those that it pays, each in the order that the accounts were added. An account gets at most one, and none if it's at its target.
-- A sweep is held back whole, as `:blocked_pair` or `:target_below_zero`.
-- If a participant starts negative and no permitted sweep covers it, there's no plan, and `:overdrawn` names every such account. Leave those out of the pool, or opt out.
+- Pay the instructions in order. Payments to a parent come first, deepest level first, and then payments from one. Otherwise they follow the order that the accounts were added. An account sweeps with its parent once at most.
+- If a participant would end negative, there's no plan, and `:overdrawn` names every such account. Leave those out of the pool, with any accounts under them, or opt out.
+
+A sweep is held back whole, for the first of these that applies and isn't lifted:
+
+| Reason | When | Lifted by |
+|-|-|-|
+| `:blocked_pair` | The account's entity is blocked with its parent's | `allow_blocked_pairs` |
+| `:blocked_above(id)` | It's blocked with that of an account further up, whether or not that one sweeps. `id` is the nearest, and may be the header | `allow_blocked_pairs` |
+| `:target_below_zero` | Its target is below zero | `allow_negative` |
+
+## Sub-headers
+An account's parent is the header, unless you name a participant that's already in the pool. A participant with children is a sub-header. The header's children are at level 1, and level 10 is the deepest.
+
+```stet
+pool.add("DE", Participant { entity: "DE", balance: 50, rule: :zero_balance })
+pool.add("SALES", Participant { entity: "DE", balance: 400, rule: :zero_balance }, parent: "DE")
+pool.add("PAYROLL", Participant { entity: "DE", balance: -100, rule: :threshold(200) }, parent: "DE")
+```
+
+SALES pays DE 400, DE pays the header 150, and DE pays PAYROLL 300.
+
+- A sub-header's sweep takes it to its target once its children's sweeps are paid, leaving out any that are held back. If that's nothing, it has no sweep.
+- If its own sweep is held back, its children still sweep with it, and it ends with what they leave it. So it can be `:overdrawn` though it started in credit.
+- If you pay a held-back sweep by hand, the cash stops at the parent, since the parent's own sweep left it out.
 
 ## Naming entities
 Two names are the same entity if they're equal once every space, tab, carriage return and line feed is left out, and the letters A to Z are read as a to z. So a pair that names "Acme Trust" also blocks "ACME TRUST " and "AcmeTrust". That goes for the header's entity, each participant's and both names of a pair, whether you block it before or after you add the account.
@@ -76,18 +100,19 @@ If you keep sweeps.stet among your own source, as a plain module or a trusted fo
 ## What's proved
 For every pool, with or without the opt-out:
 - The total of all balances after the sweeps equals the total before.
-- No participant ends negative unless you set `allow_negative`, and no instruction joins a blocked pair unless you set `allow_blocked_pairs`.
-- A sweep is held back as blocked only if its two entities are a pair on your list. Here and above, names are matched just as "Naming entities" says.
+- Unless you set `allow_negative`, no participant ends negative, and paying the instructions in order never has one pay more than it holds at that moment.
+- Unless you set `allow_blocked_pairs`, no instruction joins a blocked pair, and no account sweeps with its parent while its entity is blocked with that of any account above it.
+- A sweep is held back as blocked only if your list pairs its account's entity with its parent's, or with that of the account above it that the reason names. Here and above, names are matched just as "Naming entities" says.
 - Changing only the spacing of entities' names, or the case of A to Z in them, changes no instruction, balance, held-back sweep or refusal.
-- A participant that isn't listed as held back ends at exactly zero, or exactly its target.
-- Each instruction moves a positive amount between the header and a participant, and paying them all leaves exactly the plan's balances.
-- A sweep that's held back is the one that the rule called for. Its reason is true and wasn't lifted, and that participant's balance is unchanged. If both reasons apply, it's listed as blocked.
-- No instruction names a participant that's held back or already at its target, and exactly one names each of the others.
-- Instructions that pay the header come before those that it pays, each in the order that the accounts were added.
-- A pool is refused only if a participant would end negative against the default, or the header's balance wouldn't fit. If both apply, it's refused as `:overdrawn`.
-- `:overdrawn` names exactly the participants that would end negative, once each and in the order that they were added. Each of them starts negative.
-- `add` and `block` record what they're given and change nothing else. `add` refuses just a duplicate or a sweep that's too large, and says which, and for what account.
-- No method that edits a pool takes back a blocked pair or changes an account's entity, and your program can't edit its fields.
+- At every level, a participant that isn't listed as held back ends at exactly zero, or exactly its target.
+- Each instruction moves a positive amount between a participant and its parent, and paying them all leaves exactly the plan's balances.
+- A sweep that's held back is the one that would take its account from its final balance to its target. Its reason is the first that's true and wasn't lifted, and names the nearest block.
+- A participant has no sweep of its own among the instructions if it's held back or its children leave it at its target. Each of the others has exactly one.
+- Payments to a parent come first, deepest level first, and then payments from one. Otherwise they follow the order that the accounts were added.
+- A pool is refused only if a participant would end negative against the default, or a final balance or a sweep wouldn't fit. If both apply, it's refused as `:overdrawn`.
+- `:overdrawn` names exactly the participants that would end negative, once each and in the order that they were added. Each of them starts negative or has children.
+- `add` and `block` record what they're given and change nothing else, and `parent_of` reads the parent back. `add` refuses just a duplicate, a sweep that's too large, an unknown parent or a level past 10. It gives the first of those, and the account, and leaves the pool unchanged.
+- No method that edits a pool takes back a blocked pair or changes an account's entity or parent, and your program can't edit its fields.
 - Every call ends, and none panics.
 
 The compiler also checks that the package's planner can be reached only through `sweep` and `sweep_with_opt_out`, and, when test/routes.sh runs, that no other call in the package leads to either of them. So once the opt-out is banned, only `sweep` runs the planner, and only on the pool that you give it.
@@ -95,17 +120,17 @@ The compiler also checks that the package's planner can be reached only through 
 ## Where the proofs stop
 - They're about the plan as it's returned. A `Plan` is plain data, so neither they nor the ban stop your program from editing one, or from paying a held-back instruction.
 - They take the balances, entities and pairs as you give them. A pair doesn't block an account whose entity differs from it by more than spacing and the case of A to Z.
-- A pair is tested against the two ends of each instruction, so cash can pass between two blocked participants by way of the header.
-- Only the header's final balance is known to fit in an Int. Its running balance, partway through the instructions, may not.
+- An account is only tested against those above it. So cash can pass between two blocked participants in different branches, by way of an account that's above both.
+- Only final balances are known to fit in an Int. The header's or a sub-header's running balance, partway through the instructions, may not.
 - They say nothing about time, or running out of memory.
 
 Nothing above rests on a check at run time.
 
 ## What's only tested
 - The wording of the messages.
-- That leaving out the overdrawn accounts gets a plan, on pools whose amounts are too small to put the header out of range.
+- That leaving out the overdrawn accounts, and those under them, gets a plan, on pools whose amounts are too small to go out of range.
 - That each ban stops an importer's build from calling `sweep_with_opt_out`, and still lets it call `sweep` (test/ban.sh).
 - That a program can make every call, and ban the opt-out by name, whether it holds this as a package, a folder or a plain module (test/import.sh).
-- Size: test/large.stet fills and sweeps a pool of a million accounts and 100,000 blocked pairs, with the accounts' entities padded and in capitals, which took 0.9 s and 365 MB.
+- Size: test/large.stet fills and sweeps a pool of a million accounts and 100,000 blocked pairs, with the accounts' entities padded and in capitals, which took 1 s and 440 MB. test/large_nested.stet does that over ten levels, with every entity on the list, which took 2.6 s and 480 MB.
 
-tests/model.tests also compares whole plans with a plain model, on generated pools and spellings.
+tests/model.tests also compares whole plans with a plain model, on generated pools, levels and spellings.
