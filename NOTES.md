@@ -1,7 +1,8 @@
 # Notes
 
 ## Open questions
-None.
+1. **Should a sweep below the minimum be paid when holding it back would leave its account negative?** The ticket holds back every such sweep and has the rest of the plan go ahead, but rule 2 lets no participant end negative. For now it's paid in full, since the minimum is only there to save fees. The other way to keep rule 2 is to refuse the whole pool for a small overdraft.
+2. **Which small sweeps should be paid when a sub-header can't do without them?** One that's blocked, or has a target below zero, gets nothing from its parent, so holding back its children's small payments can overdraw it. For now all the small payments on their way up to it are then made, even if fewer would cover it. The other ways are to pick some of them, or to refuse the pool.
 
 ## Rules that must always hold
 1. No money appears or vanishes: the total after the sweeps is the total before, to the cent.
@@ -17,6 +18,9 @@ None.
 11. Unless I allow negative participants, paying the instructions in order never has a participant pay more than it holds at that moment.
 12. Unless I allow blocked pairs, no account sweeps with its parent while its entity is blocked with that of any account above it.
 13. An account sweeps only with its parent, and once at most. Its parent never changes.
+14. A sweep is held back as below the minimum only if its amount is below my minimum.
+15. With a minimum of 0 or 1, every pool gets the plan or refusal that the other rules alone give it.
+16. The minimum never has an account refused as overdrawn that wouldn't be without it.
 
 ## Other rules
 - The header isn't a participant. It carries the group's net debt, with no limit of its own.
@@ -26,6 +30,8 @@ None.
 - An account is refused when I add it if its own balance is too far from its target for 64 bits, even if children that I add later would bring its sweep within range.
 - A pool that has an uncovered overdraft is refused for that, even if a balance or a sweep wouldn't fit either.
 - A sub-header whose children leave it exactly at a target below zero has no sweep. It would still end negative, so the pool is refused as overdrawn unless I allow that.
-- A sweep that's held back is listed once, for the first reason that isn't lifted: blocked with its parent, blocked further above, or aimed below zero.
+- A sweep that's held back is listed once, for the first reason that isn't lifted: blocked with its parent, blocked further above, aimed below zero, or below the minimum.
+- If I allow negative participants, every sweep below the minimum is held back, even one that would cover an overdraft.
+- A sweep isn't paid below the minimum to keep a balance within 64 bits. The pool is refused as out of range.
 - A pair that names one entity twice, even in two spellings, holds back each account of that entity that has another of them above it.
 - A blocked pair may name entities that have no account in the pool, so one list can serve a whole group.
