@@ -40,7 +40,11 @@ pub type Pool {
 
   // The accounts that are under a sub-header. The header's own children aren't listed.
   pub readonly nested: Map<AccountId, Place>,
+
+  // The smallest sweep that's worth the bank's fee, at every level.
+  pub readonly minimum_transfer: Int,
 }
+  claim @minimum_transfer >= 0
   claim not @participants.has(@header.id)
   claim every _, participant in @participants { participant.sweep_fits() }
 
@@ -85,9 +89,9 @@ BadAccount is Shown {
 
 pub fn Pool.new(take header: Header) -> Pool {
   claim result.header == old header and result.participants.is_empty()
-  claim result.blocked_pairs.is_empty()
+  claim result.blocked_pairs.is_empty() and result.minimum_transfer == 0
 
-  Pool { header, participants: Map(), blocked_pairs: Set(), nested: Map() }
+  Pool { header, participants: Map(), blocked_pairs: Set(), nested: Map(), minimum_transfer: 0 }
 }
 
 // Adds a participant under the header, or under a parent that's already in the pool. A second
@@ -138,6 +142,23 @@ pub fn Pool.block(edit self, first: Entity, second: Entity) {
   claim identical(self, Pool { ..old self, blocked_pairs: @blocked_pairs })
 
   @blocked_pairs.add((first, second))
+}
+
+pub data NegativeMinimum { amount: Int }
+
+NegativeMinimum is Shown {
+  fn text(self) -> Text { "the minimum transfer can't be below zero, and {@amount} is" }
+}
+
+// Sets the minimum for the accounts that are in the pool, and for any that are added later.
+pub fn Pool.set_minimum_transfer(edit self, amount: Int) fails NegativeMinimum {
+  claim fails == (amount < 0)
+  claim if fails problem { problem.amount == amount }
+  claim @minimum_transfer == if succeeds { amount } else { old @minimum_transfer }
+  claim identical(self, Pool { ..old self, minimum_transfer: @minimum_transfer })
+
+  if amount < 0 { fail NegativeMinimum { amount } }
+  @minimum_transfer = amount
 }
 
 // The amount is always above zero, and one end is always the other's parent.
