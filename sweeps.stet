@@ -166,7 +166,7 @@ pub data Instruction { from: AccountId, to: AccountId, amount: Int }
 
 // `blocked_above` names the nearest account, above the parent, whose entity is blocked with the
 // participant's.
-pub type Reason = blocked_pair | target_below_zero | blocked_above(AccountId)
+pub type Reason = blocked_pair | target_below_zero | blocked_above(AccountId) | below_minimum
 
 Reason is Shown {
   fn text(self) -> Text {
@@ -174,6 +174,7 @@ Reason is Shown {
       :blocked_pair => "the two entities are a blocked pair"
       :target_below_zero => "the participant's target is below zero"
       :blocked_above(id) => "the participant's entity is blocked with that of account {id} above it"
+      :below_minimum => "the amount is below the minimum transfer"
     }
   }
 }
@@ -292,8 +293,12 @@ fn Pool.worksheet(self, opt_out: OptOut) -> Worksheet {
   claim is_worked_out(self, result) and result.opt_out == opt_out
 
   links = @links()
-  reasons = @reasons_to_hold(links, opt_out)
+  var reasons = @reasons_to_hold(links, opt_out)
   excesses = @excesses(links, reasons, proof_only(opt_out))
+  for at in 0..links.size {
+    if reasons[at] is none and @is_too_small(excesses[at]) { reasons[at] = :below_minimum }
+  }
+
   Worksheet { links, reasons, excesses, opt_out: proof_only(opt_out) }
 }
 
@@ -442,7 +447,9 @@ fn Pool.excesses(
       magnitude(excesses[i]) <= excesses[..at].sum(excess => magnitude(excess))
     }
 
-    if reasons[at] is none { excesses[links[at].parent] += excesses[at] }
+    if reasons[at] is none and not @is_too_small(excesses[at]) {
+      excesses[links[at].parent] += excesses[at]
+    }
   }
 
   prove every i in 0..links.size + 1 {
@@ -454,6 +461,9 @@ fn Pool.excesses(
 
   excesses
 }
+
+// Whether the minimum holds back the sweep of this excess.
+fn Pool.is_too_small(self, excess: i128) -> Bool { 0 < excess.abs() < @minimum_transfer }
 
 fn Pool.overdrawn_accounts(self, sheet: Worksheet) -> List<AccountId> {
   proved require is_worked_out(self, sheet)
@@ -838,6 +848,9 @@ pub spec fn is_first_reason(pool: Pool, opt_out: OptOut, id: AccountId, reason: 
       and is_clear_above(pool, id, level_of(pool, above) + 1)
     :target_below_zero => not opt_out.allow_negative
       and target_of(pool, id) < 0
+      and (opt_out.allow_blocked_pairs or is_clear_above(pool, id, 0))
+    :below_minimum => 0 < magnitude(due_excess(pool, opt_out, id)) < pool.minimum_transfer
+      and (opt_out.allow_negative or target_of(pool, id) >= 0)
       and (opt_out.allow_blocked_pairs or is_clear_above(pool, id, 0))
   }
 }

@@ -207,6 +207,7 @@ test "a failure or a reason says what's wrong" {
   expect "{Reason.target_below_zero}" == "the participant's target is below zero"
   expect "{Reason.blocked_above("HQ")}"
     == "the participant's entity is blocked with that of account HQ above it"
+  expect "{Reason.below_minimum}" == "the amount is below the minimum transfer"
   expect "{Refusal.overdrawn(["A", "B"])}"
     == `no permitted sweep covers these overdrawn accounts: ["A", "B"]`
   expect "{Refusal.header_out_of_range}"

@@ -1,10 +1,31 @@
 // Pools that have a minimum transfer, as an importer sees them.
-import sweeps { Header, NegativeMinimum, Pool }
+import sweeps { AccountId, Entity, Header, HeldBack, Instruction, OptOut, Participant, Pool }
+import sweeps { NegativeMinimum, Rule }
 
 fn headquarters(balance: Int = 1_000, minimum: Int = 50) -> Pool {
   var pool = Pool(Header { id: "HQ", entity: "HQ", balance })
   pool.set_minimum_transfer(minimum)
   pool
+}
+
+// Adds an account whose entity is spelled as its id.
+fn open(
+  edit pool: Pool,
+  id: AccountId,
+  balance: Int,
+  under: AccountId? = none,
+  target: Int? = none,
+) {
+  rule: Rule = if target is some(amount) { :threshold(amount) } else { :zero_balance }
+  pool.add(id, Participant { entity: Entity(Text(id)), balance, rule }, parent: under)
+}
+
+fn pay(amount: Int, from: AccountId, to: AccountId) -> Instruction {
+  Instruction { from, to, amount }
+}
+
+fn too_small(amount: Int, from: AccountId, to: AccountId) -> HeldBack {
+  HeldBack { instruction: pay(amount, from, to), reason: :below_minimum }
 }
 
 test "the minimum starts at 0, and reads back as it was last set" {
@@ -21,4 +42,122 @@ test "a minimum below zero is refused, and leaves the pool unchanged" {
   amount = each(-1, Int.min_value())
   expect pool.set_minimum_transfer(amount) fails NegativeMinimum { amount }
   expect pool == headquarters()
+}
+
+test "a sweep below the minimum is held back, and one of exactly the minimum is paid" {
+  var pool = headquarters()
+  open(edit pool, "A", 49)
+  open(edit pool, "B", 50)
+  open(edit pool, "C", 51)
+
+  plan = pool.sweep()
+  expect plan.instructions == [pay(50, "B", "HQ"), pay(51, "C", "HQ")]
+  expect plan.held_back.values() == [too_small(49, "A", "HQ")]
+  expect plan.balances.values() == [49, 0, 0, 1_101]
+}
+
+test "a small shortfall is held back too, and an account at its target isn't listed" {
+  var pool = headquarters()
+  open(edit pool, "P", 151, target: 200)
+  open(edit pool, "Q", 150, target: 200)
+  open(edit pool, "R", 200, target: 200)
+
+  plan = pool.sweep()
+  expect plan.instructions == [pay(50, "HQ", "Q")]
+  expect plan.held_back.values() == [too_small(49, "HQ", "P")]
+  expect plan.balances.values() == [151, 200, 200, 950]
+}
+
+fn germany(b: Int) -> Pool {
+  var pool = headquarters()
+  open(edit pool, "DE", 20)
+  open(edit pool, "A", 30, under: "DE")
+  open(edit pool, "B", b, under: "DE")
+  pool
+}
+
+test "a sub-header's sweep leaves out its children's small ones before it's compared" {
+  idle = germany(b: 40).sweep()
+  expect idle.instructions.is_empty()
+  expect idle.held_back.values()
+    == [too_small(20, "DE", "HQ"), too_small(30, "A", "DE"), too_small(40, "B", "DE")]
+
+  plan = germany(b: 60).sweep()
+  expect plan.instructions == [pay(60, "B", "DE"), pay(80, "DE", "HQ")]
+  expect plan.held_back.values() == [too_small(30, "A", "DE")]
+  expect plan.balances["HQ"] == 1_080
+}
+
+test "a sub-header whose sweep is too small still sweeps with its children" {
+  var pool = headquarters()
+  open(edit pool, "DE", 10)
+  open(edit pool, "SALES", 400, under: "DE")
+  open(edit pool, "PAYROLL", 100, under: "DE", target: 480)
+
+  plan = pool.sweep()
+  expect plan.instructions == [pay(400, "SALES", "DE"), pay(380, "DE", "PAYROLL")]
+  expect plan.held_back.values() == [too_small(30, "DE", "HQ")]
+  expect plan.balances.values() == [30, 0, 480, 1_000]
+}
+
+test "the other reasons come first, and no opt-out lifts the minimum" {
+  var pool = headquarters()
+  open(edit pool, "A", 10)
+  open(edit pool, "B", 10, target: -5)
+  pool.block("A", "HQ")
+
+  plan = pool.sweep()
+  expect plan.instructions.is_empty()
+  expect plan.held_back.values() == [
+    HeldBack { instruction: pay(10, "A", "HQ"), reason: :blocked_pair },
+    HeldBack { instruction: pay(15, "B", "HQ"), reason: :target_below_zero },
+  ]
+
+  lifted = pool.sweep_with_opt_out(OptOut { allow_negative: true, allow_blocked_pairs: true })
+  expect lifted.instructions.is_empty()
+  expect lifted.held_back.values() == [too_small(10, "A", "HQ"), too_small(15, "B", "HQ")]
+}
+
+test "a block further above comes before the minimum" {
+  var pool = germany(b: 60)
+  pool.block("A", "HQ")
+  expect pool.sweep().held_back["A"].reason == :blocked_above("HQ")
+}
+
+test "the minimum can be set again once the accounts are added" {
+  var pool = Pool(Header { id: "HQ", entity: "HQ", balance: 1_000 })
+  open(edit pool, "A", 1)
+  expect pool.sweep().instructions == [pay(1, "A", "HQ")]
+
+  pool.set_minimum_transfer(1)
+  expect pool.sweep().instructions == [pay(1, "A", "HQ")]
+
+  pool.set_minimum_transfer(2)
+  expect pool.sweep().instructions.is_empty()
+  expect pool.sweep().held_back.values() == [too_small(1, "A", "HQ")]
+  expect pool.set_minimum_transfer(-1) fails NegativeMinimum { amount: -1 }
+  expect pool.minimum_transfer == 2
+
+  pool.set_minimum_transfer(0)
+  expect pool.sweep().instructions == [pay(1, "A", "HQ")]
+}
+
+const most = Int.max_value()
+
+test "the largest minimum lets only the largest sweep through" {
+  var pool = headquarters(-1_000, minimum: most)
+  open(edit pool, "A", most)
+  open(edit pool, "B", most - 1)
+
+  plan = pool.sweep()
+  expect plan.instructions == [pay(most, "A", "HQ")]
+  expect plan.held_back.values() == [too_small(most - 1, "B", "HQ")]
+  expect plan.balances["HQ"] == 9_223_372_036_854_774_807
+}
+
+test "what a small sweep leaves in a sub-header has to fit in 64 bits" {
+  var pool = headquarters()
+  open(edit pool, "DE", most - 49, target: most)
+  open(edit pool, "A", 50, under: "DE")
+  expect pool.sweep() fails :header_out_of_range
 }

@@ -35,7 +35,10 @@ data Evening {
   header_balance: Small,
   accounts: List<Account>,
   blocked: List<(Name, Name)>,
+  minimum: Minimum = 0,
 }
+
+type Minimum = Int where 0 <= it <= 6
 
 type Outcome = plan(Plan) | refused(Refusal)
 
@@ -72,6 +75,7 @@ fn ids_above(evening: Evening, position: Int) -> List<AccountId> {
 fn pool_of(evening: Evening, left_out: [AccountId] = []) -> Pool {
   entity = entity_of(evening.header_name)
   var pool = Pool(Header { id: "HQ", entity, balance: evening.header_balance })
+  pool.set_minimum_transfer(evening.minimum)
   for (first, second) in evening.blocked { pool.block(entity_of(first), entity_of(second)) }
   for position, account in evening.accounts {
     above = ids_above(evening, position)
@@ -137,6 +141,11 @@ fn model(evening: Evening, opt_out: OptOut) -> Outcome {
         continue
       }
 
+      if instruction.amount < evening.minimum {
+        plan.held_back[id] = HeldBack { instruction, reason: :below_minimum }
+        continue
+      }
+
       plan.balances[instruction.from] -= instruction.amount
       plan.balances[instruction.to] += instruction.amount
       if excess > 0 {
@@ -167,6 +176,7 @@ fn expect_agreement(evening: Evening, opt_out: OptOut) {
 
 test "any evening agrees with the model" (evening: Evening, opt_out: OptOut) {
   expect_agreement(evening, opt_out)
+  expect_agreement(Evening { ..evening, minimum: 0 }, opt_out)
 }
 
 // A generated evening is seldom deep, so this one starts with a chain of eight.
@@ -176,7 +186,9 @@ test "a deep evening agrees with the model" (
   opt_out: OptOut,
 ) {
   chained = chain.map(account => Account { ..account, parent_gap: 1 })
-  expect_agreement(Evening { ..evening, accounts: chained + evening.accounts }, opt_out)
+  deep = Evening { ..evening, accounts: chained + evening.accounts }
+  expect_agreement(deep, opt_out)
+  expect_agreement(Evening { ..deep, minimum: 0 }, opt_out)
 }
 
 test "paid in order, no participant pays more than it holds" (
@@ -204,7 +216,7 @@ test "every kind of lone participant agrees with the model" {
   opt_out = OptOut { allow_negative: each(false, true), allow_blocked_pairs: each(false, true) }
   header_name = Name { company: :parent }
   expect_agreement(
-    Evening { header_name, header_balance: 1, accounts: [account], blocked },
+    Evening { header_name, header_balance: 1, accounts: [account], blocked, minimum: each(0, 2) },
     opt_out,
   )
 }
