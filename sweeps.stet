@@ -294,9 +294,11 @@ fn Pool.worksheet(self, opt_out: OptOut) -> Worksheet {
 
   links = @links()
   var reasons = @reasons_to_hold(links, opt_out)
-  excesses = @excesses(links, reasons, proof_only(opt_out))
+  excesses = @excesses(links, reasons, opt_out)
   for at in 0..links.size {
-    if reasons[at] is none and @is_too_small(excesses[at]) { reasons[at] = :below_minimum }
+    if reasons[at] is none and @is_too_small(at, excesses[at], opt_out) {
+      reasons[at] = :below_minimum
+    }
   }
 
   Worksheet { links, reasons, excesses, opt_out: proof_only(opt_out) }
@@ -411,12 +413,7 @@ fn Pool.nearest_block(self, at: Int, links: [Link], numbers: [Int?], blocklist: 
 // negative. The header has no target, so the last of these is its final balance.
 //
 // They're wide, so that the order of the accounts can't decide whether one fits.
-fn Pool.excesses(
-  self,
-  links: [Link],
-  reasons: [Reason?],
-  opt_out: ProofOnly<OptOut>,
-) -> List<i128> {
+fn Pool.excesses(self, links: [Link], reasons: [Reason?], opt_out: OptOut) -> List<i128> {
   proved require are_links(self, links), are_due_reasons(self, opt_out, reasons)
   claim are_due_excesses(self, opt_out, result)
 
@@ -447,7 +444,7 @@ fn Pool.excesses(
       magnitude(excesses[i]) <= excesses[..at].sum(excess => magnitude(excess))
     }
 
-    if reasons[at] is none and not @is_too_small(excesses[at]) {
+    if reasons[at] is none and not @is_too_small(at, excesses[at], opt_out) {
       excesses[links[at].parent] += excesses[at]
     }
   }
@@ -462,8 +459,14 @@ fn Pool.excesses(
   excesses
 }
 
-// Whether the minimum holds back the sweep of this excess.
-fn Pool.is_too_small(self, excess: i128) -> Bool { 0 < excess.abs() < @minimum_transfer }
+// Whether the minimum holds back a participant's sweep of this excess. It's only there to save
+// fees, so it gives way where the account would end negative against the default.
+fn Pool.is_too_small(self, at: Int, excess: i128, opt_out: OptOut) -> Bool {
+  proved require 0 <= at < @participants.size, magnitude(excess) <= excess_limit()
+
+  0 < excess.abs() < @minimum_transfer
+    and (opt_out.allow_negative or @participants.value_at(at).rule.target() + excess >= 0)
+}
 
 fn Pool.overdrawn_accounts(self, sheet: Worksheet) -> List<AccountId> {
   proved require is_worked_out(self, sheet)

@@ -142,6 +142,46 @@ test "the minimum can be set again once the accounts are added" {
   expect pool.sweep().instructions == [pay(1, "A", "HQ")]
 }
 
+const allow_negative = OptOut { allow_negative: true }
+
+test "a small sweep is paid in full if its account would end negative, unless that's allowed" {
+  var pool = headquarters()
+  open(edit pool, "A", -1)
+  open(edit pool, "B", -10, target: 20)
+  open(edit pool, "C", 0, target: 20)
+
+  plan = pool.sweep()
+  expect plan.instructions == [pay(1, "HQ", "A"), pay(30, "HQ", "B")]
+  expect plan.held_back.values() == [too_small(20, "HQ", "C")]
+  expect plan.balances.values() == [0, 20, 0, 969]
+  expect pool.sweep_with_opt_out(OptOut { allow_blocked_pairs: true }) == plan
+
+  lifted = pool.sweep_with_opt_out(allow_negative)
+  expect lifted.instructions.is_empty()
+  expect lifted.held_back.values()
+    == [too_small(1, "HQ", "A"), too_small(30, "HQ", "B"), too_small(20, "HQ", "C")]
+  expect lifted.balances.values() == [-1, -10, 0, 1_000]
+}
+
+test "a sub-header that its children would leave negative is funded, however little it needs" {
+  var pool = headquarters()
+  open(edit pool, "EU", 0)
+  open(edit pool, "DE", 40, under: "EU")
+  open(edit pool, "PAYROLL", 0, under: "DE", target: 60)
+
+  plan = pool.sweep()
+  expect plan.instructions == [pay(20, "HQ", "EU"), pay(20, "EU", "DE"), pay(60, "DE", "PAYROLL")]
+  expect plan.held_back.is_empty() and plan.balances.values() == [0, 0, 60, 980]
+}
+
+test "a small overdraft that's blocked still refuses the pool, and is the only one named" {
+  var pool = headquarters()
+  open(edit pool, "A", -10)
+  open(edit pool, "B", -10)
+  pool.block("B", "HQ")
+  expect pool.sweep() fails :overdrawn(["B"])
+}
+
 const most = Int.max_value()
 
 test "the largest minimum lets only the largest sweep through" {

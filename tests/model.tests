@@ -141,7 +141,8 @@ fn model(evening: Evening, opt_out: OptOut) -> Outcome {
         continue
       }
 
-      if instruction.amount < evening.minimum {
+      is_needed = plan.balances[id] < 0 and not opt_out.allow_negative
+      if instruction.amount < evening.minimum and not is_needed {
         plan.held_back[id] = HeldBack { instruction, reason: :below_minimum }
         continue
       }
