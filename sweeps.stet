@@ -293,10 +293,21 @@ fn Pool.worksheet(self, opt_out: OptOut) -> Worksheet {
   claim is_worked_out(self, result) and result.opt_out == opt_out
 
   links = @links()
-  var reasons = @reasons_to_hold(links, opt_out)
-  excesses = @excesses(links, reasons, opt_out)
+  bars = @bars(links, opt_out)
+  var excesses = @excesses(links, bars, opt_out, collects_all: false)
+
+  // A branch that's short of cash is worked out again, with its small payments collected.
+  are_short = @short_branches(links, bars, excesses, opt_out)
+  if are_short.has(true) {
+    collected = @excesses(links, bars, opt_out, collects_all: true)
+    for at, is_short in are_short {
+      if is_short { excesses[at] = collected[at] }
+    }
+  }
+
+  var reasons = bars
   for at in 0..links.size {
-    if reasons[at] is none and @is_too_small(at, excesses[at], opt_out) {
+    if reasons[at] is none and @is_too_small(at, excesses[at], opt_out, are_short[at]) {
       reasons[at] = :below_minimum
     }
   }
@@ -338,8 +349,8 @@ fn Pool.links(self) -> List<Link> {
   links
 }
 
-// Why each participant's sweep would be held back, if it has one.
-fn Pool.reasons_to_hold(self, links: [Link], opt_out: OptOut) -> List<Reason?> {
+// A bar is a reason to hold back a participant's sweep whatever its amount.
+fn Pool.bars(self, links: [Link], opt_out: OptOut) -> List<Reason?> {
   proved require are_links(self, links)
   claim are_due_reasons(self, opt_out, result)
 
@@ -413,8 +424,14 @@ fn Pool.nearest_block(self, at: Int, links: [Link], numbers: [Int?], blocklist: 
 // negative. The header has no target, so the last of these is its final balance.
 //
 // They're wide, so that the order of the accounts can't decide whether one fits.
-fn Pool.excesses(self, links: [Link], reasons: [Reason?], opt_out: OptOut) -> List<i128> {
-  proved require are_links(self, links), are_due_reasons(self, opt_out, reasons)
+fn Pool.excesses(
+  self,
+  links: [Link],
+  bars: [Reason?],
+  opt_out: OptOut,
+  collects_all: Bool,
+) -> List<i128> {
+  proved require are_links(self, links), are_due_reasons(self, opt_out, bars)
   claim are_due_excesses(self, opt_out, result)
 
   var excesses = @participants.map((_, participant) => participant.excess())
@@ -444,7 +461,7 @@ fn Pool.excesses(self, links: [Link], reasons: [Reason?], opt_out: OptOut) -> Li
       magnitude(excesses[i]) <= excesses[..at].sum(excess => magnitude(excess))
     }
 
-    if reasons[at] is none and not @is_too_small(at, excesses[at], opt_out) {
+    if bars[at] is none and not @is_too_small(at, excesses[at], opt_out, collects_all) {
       excesses[links[at].parent] += excesses[at]
     }
   }
@@ -460,12 +477,45 @@ fn Pool.excesses(self, links: [Link], reasons: [Reason?], opt_out: OptOut) -> Li
 }
 
 // Whether the minimum holds back a participant's sweep of this excess. It's only there to save
-// fees, so it gives way where the account would end negative against the default.
-fn Pool.is_too_small(self, at: Int, excess: i128, opt_out: OptOut) -> Bool {
+// fees, so it gives way where the account would end negative against the default. With
+// `collects_all`, it gives way for every payment to a parent too.
+fn Pool.is_too_small(self, at: Int, excess: i128, opt_out: OptOut, collects_all: Bool) -> Bool {
   proved require 0 <= at < @participants.size, magnitude(excess) <= excess_limit()
 
   0 < excess.abs() < @minimum_transfer
-    and (opt_out.allow_negative or @participants.value_at(at).rule.target() + excess >= 0)
+    and not @is_left_overdrawn(at, excess, opt_out)
+    and not (collects_all and excess > 0)
+}
+
+// Whether keeping this excess would leave a participant negative, against the default.
+fn Pool.is_left_overdrawn(self, at: Int, excess: i128, opt_out: OptOut) -> Bool {
+  proved require 0 <= at < @participants.size, magnitude(excess) <= excess_limit()
+
+  not opt_out.allow_negative and @participants.value_at(at).rule.target() + excess < 0
+}
+
+// Whether each participant is in a branch that's short of cash. A branch is an account with a bar,
+// and all those whose sweeps lead up to it. Nothing can fund it from above, so it's short if these
+// excesses leave that account overdrawn.
+fn Pool.short_branches(
+  self,
+  links: [Link],
+  bars: [Reason?],
+  excesses: [i128],
+  opt_out: OptOut,
+) -> List<Bool> {
+  var are_short = List<Bool>()
+  for at, link in links {
+    is_short = if bars[at] is none {
+      link.parent < links.size and are_short[link.parent]
+    } else {
+      @is_left_overdrawn(at, excesses[at], opt_out)
+    }
+
+    are_short.push(is_short)
+  }
+
+  are_short
 }
 
 fn Pool.overdrawn_accounts(self, sheet: Worksheet) -> List<AccountId> {

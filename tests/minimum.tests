@@ -182,6 +182,45 @@ test "a small overdraft that's blocked still refuses the pool, and is the only o
   expect pool.sweep() fails :overdrawn(["B"])
 }
 
+// Nothing can fund DE from above, and it has to pay PAYROLL 100.
+fn blocked_germany(balance: Int) -> Pool {
+  var pool = headquarters()
+  open(edit pool, "DE", balance)
+  open(edit pool, "PAYROLL", 0, under: "DE", target: 100)
+  open(edit pool, "SALES", 30, under: "DE")
+  open(edit pool, "SHOP", 10, under: "SALES")
+  open(edit pool, "FLOAT", 0, under: "DE", target: 20)
+  open(edit pool, "UK", 5)
+  pool.block("DE", "HQ")
+  pool
+}
+
+test "a blocked sub-header that would be overdrawn collects the small payments under it" {
+  plan = blocked_germany(each(60, 99)).sweep()
+  expect plan.instructions
+    == [pay(10, "SHOP", "SALES"), pay(40, "SALES", "DE"), pay(100, "DE", "PAYROLL")]
+  expect plan.held_back["FLOAT"] == too_small(20, "DE", "FLOAT")
+  expect plan.held_back["UK"] == too_small(5, "UK", "HQ")
+}
+
+test "it collects none if it can do without them, or may end negative" {
+  expect blocked_germany(100).sweep().instructions == [pay(100, "DE", "PAYROLL")]
+
+  lifted = blocked_germany(99).sweep_with_opt_out(allow_negative)
+  expect lifted.instructions == [pay(100, "DE", "PAYROLL")] and lifted.balances["DE"] == -1
+}
+
+test "the pool is refused if even those don't cover it" {
+  expect blocked_germany(59).sweep() fails :overdrawn(["DE"])
+}
+
+test "a small payment that couldn't reach the overdrawn sub-header is still held back" {
+  var pool = blocked_germany(60)
+  open(edit pool, "LOW", 0, under: "DE", target: -1)
+  open(edit pool, "KIOSK", 10, under: "LOW")
+  expect pool.sweep().held_back["KIOSK"] == too_small(10, "KIOSK", "LOW")
+}
+
 const most = Int.max_value()
 
 test "the largest minimum lets only the largest sweep through" {

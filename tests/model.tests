@@ -116,8 +116,15 @@ fn reason_to_hold(evening: Evening, opt_out: OptOut, position: Int) -> Reason? {
   none
 }
 
-// It pays each sweep as it finds it, a level at a time from the deepest, and orders them afterward.
+// If there are overdrafts, it starts again and collects the small payments that lead up to them.
 fn model(evening: Evening, opt_out: OptOut) -> Outcome {
+  first_try = settle(evening, opt_out, short: [])
+  :refused(:overdrawn(short)) = first_try else return first_try
+  settle(evening, opt_out, short)
+}
+
+// It pays each sweep as it finds it, a level at a time from the deepest, and orders them afterward.
+fn settle(evening: Evening, opt_out: OptOut, short: [AccountId]) -> Outcome {
   var plan = Plan { instructions: [], balances: Map(), held_back: Map() }
   plan.balances["HQ"] = evening.header_balance
   for position, account in evening.accounts { plan.balances[id_at(position)] = account.balance }
@@ -141,7 +148,10 @@ fn model(evening: Evening, opt_out: OptOut) -> Outcome {
         continue
       }
 
-      is_needed = plan.balances[id] < 0 and not opt_out.allow_negative
+      stop = line_above(evening, position)
+        .first_where(other => reason_to_hold(evening, opt_out, other) is not none)
+      is_needed = (plan.balances[id] < 0 and not opt_out.allow_negative)
+        or (excess > 0 and stop is some(other) and short.has(id_at(other)))
       if instruction.amount < evening.minimum and not is_needed {
         plan.held_back[id] = HeldBack { instruction, reason: :below_minimum }
         continue
@@ -205,6 +215,28 @@ test "paid in order, no participant pays more than it holds" (
     expect holdings[instruction.from] >= instruction.amount
     holdings[instruction.from] -= instruction.amount
   }
+}
+
+fn overdrawn_in(evening: Evening, opt_out: OptOut) -> List<AccountId> {
+  _ = pool_of(evening).sweep_with_opt_out(opt_out) catch :overdrawn(ids) { return ids }
+  []
+}
+
+test "the minimum never gets an account refused as overdrawn" (evening: Evening, opt_out: OptOut) {
+  without_minimum = overdrawn_in(Evening { ..evening, minimum: 0 }, opt_out)
+  expect overdrawn_in(evening, opt_out).all(id => without_minimum.has(id))
+}
+
+// A generated sub-header is seldom short by just its small payments.
+test "every small branch under a barred sub-header agrees with the model" {
+  name = Name { company: :east }
+  accounts: List<Account> = [
+    Account { name, balance: each(-3, -1, 0), target: -1 },
+    Account { name, balance: each(-1, 0, 1), target: each(-1, 0, 2), parent_gap: 1 },
+    Account { name, balance: each(-2, 0, 1, 3), target: each(0, 1), parent_gap: each(1, 2) },
+  ]
+  evening = Evening { header_name: name, header_balance: 0, accounts, blocked: [], minimum: 3 }
+  expect_agreement(evening, OptOut { allow_negative: true })
 }
 
 test "every kind of lone participant agrees with the model" {
