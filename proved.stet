@@ -5,8 +5,8 @@
 
 import ./sweeps { AccountId, Instruction, OptOut, Plan, Pool, Refusal }
 import ./sweeps { can_be_swept, explains_refusal, follows_the_rules, is_listed, is_same_entity }
-import ./sweeps { are_blocked, blocker_above, due_balance, due_excess, due_from, due_payment }
-import ./sweeps { due_reason, would_end_negative }
+import ./sweeps { are_blocked, blocker_above, due_balance, due_excess, due_from_if, due_payment }
+import ./sweeps { due_bar, due_reason, from_children_if, is_in_short_branch, would_end_negative }
 import ./sweeps { are_due_instructions, are_in_paying_order, goes_before, is_due_instruction }
 import ./sweeps { level_of, opening_balance, parent_in, position_in, swept_by, target_of }
 
@@ -17,6 +17,7 @@ pub spec fn is_respelling(pool: Pool, other: Pool) -> Bool {
     and is_same_entity(pool.header.entity, other.header.entity)
     and pool.participants.keys() == other.participants.keys()
     and pool.nested == other.nested
+    and pool.minimum_transfer == other.minimum_transfer
     and (every id, participant in pool.participants {
       other.participants.get(id) is some(twin)
         and twin.balance == participant.balance
@@ -75,6 +76,7 @@ pub proof fn spelling_changes_no_plan(
 // The two pools have the same accounts, in the same places and with the same amounts and blocks.
 spec fn have_same_accounts(pool: Pool, other: Pool) -> Bool {
   pool.header.id == other.header.id
+    and pool.minimum_transfer == other.minimum_transfer
     and pool.participants.keys() == other.participants.keys()
     and (every id: AccountId {
       pool.participants.has(id) == other.participants.has(id)
@@ -111,17 +113,45 @@ proof fn same_dues(pool: Pool, other: Pool, opt_out: OptOut) {
   }
 
   same_accounts(pool, other)
-  prove every id: AccountId {
-    due_reason(pool, opt_out, id) == due_reason(other, opt_out, id)
-  } by {
+  prove every id: AccountId { due_bar(pool, opt_out, id) == due_bar(other, opt_out, id) } by {
     same_blocker(pool, other, id, id)
+  }
+
+  prove every id: AccountId, collects_all: Bool {
+    from_children_if(pool, opt_out, collects_all, id)
+      == from_children_if(other, opt_out, collects_all, id)
+  } by {
+    same_from_children(pool, other, opt_out, id, pool.participants.keys(), collects_all)
+  }
+
+  prove every id: AccountId {
+    is_in_short_branch(pool, opt_out, id) == is_in_short_branch(other, opt_out, id)
+  } by {
+    same_shortness(pool, other, opt_out, id)
   }
 
   prove every id: AccountId {
     due_excess(pool, opt_out, id) == due_excess(other, opt_out, id)
-  } by {
-    same_from_children(pool, other, opt_out, id, pool.participants.keys())
   }
+
+  prove every id: AccountId {
+    due_reason(pool, opt_out, id) == due_reason(other, opt_out, id)
+  }
+}
+
+proof fn same_shortness(pool: Pool, other: Pool, opt_out: OptOut, id: AccountId) {
+  require have_same_accounts(pool, other)
+  require every each: AccountId {
+    due_bar(pool, opt_out, each) == due_bar(other, opt_out, each)
+      and from_children_if(pool, opt_out, false, each)
+        == from_children_if(other, opt_out, false, each)
+  }
+
+  decreases level_of(pool, id)
+
+  claim is_in_short_branch(pool, opt_out, id) == is_in_short_branch(other, opt_out, id)
+
+  if pool.participants.has(id) { same_shortness(pool, other, opt_out, parent_in(pool, id)) }
 }
 
 proof fn same_blocker(pool: Pool, other: Pool, id: AccountId, start: AccountId) {
@@ -139,20 +169,22 @@ proof fn same_from_children(
   opt_out: OptOut,
   id: AccountId,
   ids: [AccountId],
+  collects_all: Bool,
 ) {
   require have_same_accounts(pool, other)
   require every each: AccountId {
-    due_reason(pool, opt_out, each) == due_reason(other, opt_out, each)
+    due_bar(pool, opt_out, each) == due_bar(other, opt_out, each)
   }
 
   decreases (10 - level_of(pool, id), ids.size)
 
-  claim due_from(pool, opt_out, id, ids) == due_from(other, opt_out, id, ids)
+  claim due_from_if(pool, opt_out, collects_all, id, ids)
+    == due_from_if(other, opt_out, collects_all, id, ids)
 
   if ids.last() is some(child) {
-    same_from_children(pool, other, opt_out, id, ids[..ids.size - 1])
+    same_from_children(pool, other, opt_out, id, ids[..ids.size - 1], collects_all)
     if pool.participants.has(child) and parent_in(pool, child) == id {
-      same_from_children(pool, other, opt_out, child, pool.participants.keys())
+      same_from_children(pool, other, opt_out, child, pool.participants.keys(), collects_all)
     }
   }
 }

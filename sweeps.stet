@@ -301,12 +301,26 @@ fn Pool.worksheet(self, opt_out: OptOut) -> Worksheet {
   if are_short.has(true) {
     collected = @excesses(links, bars, opt_out, collects_all: true)
     for at, is_short in are_short {
+      invariant excesses.size == links.size + 1
+      invariant every i, excess in excesses {
+        excess == excess_if(self, opt_out, i < at and are_short[i], account_at(self, i))
+          and magnitude(excess) <= excess_limit()
+      }
+
       if is_short { excesses[at] = collected[at] }
     }
   }
 
+  prove are_due_excesses(self, opt_out, excesses)
+
   var reasons = bars
   for at in 0..links.size {
+    invariant reasons.size == links.size
+    invariant every i in 0..at { reasons[i] == due_reason(self, opt_out, account_at(self, i)) }
+    invariant every i in at..links.size {
+      reasons[i] == due_bar(self, opt_out, account_at(self, i))
+    }
+
     if reasons[at] is none and @is_too_small(at, excesses[at], opt_out, are_short[at]) {
       reasons[at] = :below_minimum
     }
@@ -352,7 +366,7 @@ fn Pool.links(self) -> List<Link> {
 // A bar is a reason to hold back a participant's sweep whatever its amount.
 fn Pool.bars(self, links: [Link], opt_out: OptOut) -> List<Reason?> {
   proved require are_links(self, links)
-  claim are_due_reasons(self, opt_out, result)
+  claim are_due_bars(self, opt_out, result)
 
   var reasons: List<Reason?> = if opt_out.allow_blocked_pairs {
     List.filled(links.size, none)
@@ -362,7 +376,7 @@ fn Pool.bars(self, links: [Link], opt_out: OptOut) -> List<Reason?> {
 
   for at in 0..links.size {
     invariant reasons.size == links.size
-    invariant every i in 0..at { reasons[i] == due_reason(self, opt_out, account_at(self, i)) }
+    invariant every i in 0..at { reasons[i] == due_bar(self, opt_out, account_at(self, i)) }
     invariant every i in at..links.size {
       reasons[i]
         == if opt_out.allow_blocked_pairs { none } else { due_block(self, account_at(self, i)) }
@@ -431,8 +445,8 @@ fn Pool.excesses(
   opt_out: OptOut,
   collects_all: Bool,
 ) -> List<i128> {
-  proved require are_links(self, links), are_due_reasons(self, opt_out, bars)
-  claim are_due_excesses(self, opt_out, result)
+  proved require are_links(self, links), are_due_bars(self, opt_out, bars)
+  claim are_excesses_if(self, opt_out, collects_all, result)
 
   var excesses = @participants.map((_, participant) => participant.excess())
   excesses.push(@header.balance)
@@ -446,7 +460,7 @@ fn Pool.excesses(
       excess
         == opening_balance(self, id)
           - target_of(self, id)
-          + paid_to(self, opt_out, id, @participants.keys()[at..])
+          + paid_to_if(self, opt_out, collects_all, id, @participants.keys()[at..])
     }
 
     // Settling an account only moves its excess, so none can grow past what they all started with.
@@ -454,8 +468,8 @@ fn Pool.excesses(
       <= excess_limit()
     invariant every excess in excesses { magnitude(excess) <= excess_limit() }
 
-    proof children_come_later(self, opt_out, at)
-    prove excesses[at] == due_excess(self, opt_out, account_at(self, at))
+    proof children_come_later(self, opt_out, collects_all, at)
+    prove excesses[at] == excess_if(self, opt_out, collects_all, account_at(self, at))
     prove @participants.keys()[at..] == [account_at(self, at)] + @participants.keys()[at + 1..]
     prove every i in 0..at {
       magnitude(excesses[i]) <= excesses[..at].sum(excess => magnitude(excess))
@@ -467,10 +481,10 @@ fn Pool.excesses(
   }
 
   prove every i in 0..links.size + 1 {
-    paid_to(self, opt_out, account_at(self, i), @participants.keys())
-      == due_from_children(self, opt_out, account_at(self, i))
+    paid_to_if(self, opt_out, collects_all, account_at(self, i), @participants.keys())
+      == from_children_if(self, opt_out, collects_all, account_at(self, i))
   } by {
-    from_children_is_a_sum(self, opt_out, account_at(self, i))
+    from_children_if_is_a_sum(self, opt_out, collects_all, account_at(self, i))
   }
 
   excesses
@@ -481,6 +495,7 @@ fn Pool.excesses(
 // `collects_all`, it gives way for every payment to a parent too.
 fn Pool.is_too_small(self, at: Int, excess: i128, opt_out: OptOut, collects_all: Bool) -> Bool {
   proved require 0 <= at < @participants.size, magnitude(excess) <= excess_limit()
+  claim result == is_skipped(self, opt_out, collects_all, account_at(self, at), excess)
 
   0 < excess.abs() < @minimum_transfer
     and not @is_left_overdrawn(at, excess, opt_out)
@@ -504,8 +519,20 @@ fn Pool.short_branches(
   excesses: [i128],
   opt_out: OptOut,
 ) -> List<Bool> {
+  proved require are_links(self, links), are_due_bars(self, opt_out, bars)
+  proved require are_excesses_if(self, opt_out, false, excesses)
+  claim result.size == links.size
+  claim every at, is_short in result {
+    is_short == is_in_short_branch(self, opt_out, account_at(self, at))
+  }
+
   var are_short = List<Bool>()
   for at, link in links {
+    invariant are_short.size == at
+    invariant every i, is_short in are_short {
+      is_short == is_in_short_branch(self, opt_out, account_at(self, i))
+    }
+
     is_short = if bars[at] is none {
       link.parent < links.size and are_short[link.parent]
     } else {
@@ -736,6 +763,8 @@ pub spec fn follows_the_rules(pool: Pool, opt_out: OptOut, plan: Plan) -> Bool {
     and instructions_leave_balances(pool, plan)
     and each_instruction_joins_a_parent(pool, plan)
     and explains_held_sweeps(pool, opt_out, plan)
+    and holds_only_small_sweeps_as_small(pool, plan)
+    and pays_small_sweeps_only_against_overdrafts(pool, opt_out, plan)
 }
 
 // The plan is the one that the rules call for. The other claims about it follow from this.
@@ -908,6 +937,31 @@ pub spec fn is_first_reason(pool: Pool, opt_out: OptOut, id: AccountId, reason: 
   }
 }
 
+pub spec fn holds_only_small_sweeps_as_small(pool: Pool, plan: Plan) -> Bool {
+  every _, held in plan.held_back {
+    if held.reason == :below_minimum { held.instruction.amount < pool.minimum_transfer }
+  }
+}
+
+// A sweep below the minimum is paid only while the no-negative default is in force, and then only
+// to an account that would be negative without it, or up a branch that's short.
+pub spec fn pays_small_sweeps_only_against_overdrafts(
+  pool: Pool,
+  opt_out: OptOut,
+  plan: Plan,
+) -> Bool {
+  every each in plan.instructions {
+    if each.amount < pool.minimum_transfer {
+      not opt_out.allow_negative
+        and if goes_up(pool, each) {
+          is_in_short_branch(pool, opt_out, each.from)
+        } else {
+          plan.balances.get(each.to) is some(balance) and balance < each.amount
+        }
+    }
+  }
+}
+
 pub spec fn leaves_no_participant_negative(pool: Pool, plan: Plan) -> Bool {
   every id, _ in pool.participants { plan.balances.get(id) is some(balance) and balance >= 0 }
 }
@@ -971,19 +1025,84 @@ pub spec fn due_from_children(pool: Pool, opt_out: OptOut, id: AccountId) -> Int
 
 // The same, from just those of its children that are among `ids`.
 pub spec fn due_from(pool: Pool, opt_out: OptOut, id: AccountId, ids: [AccountId]) -> Int {
+  due_from_if(pool, opt_out, is_in_short_branch(pool, opt_out, id), id, ids)
+}
+
+// What those two would be if the small payments under the account were all collected, or weren't.
+pub spec fn from_children_if(
+  pool: Pool,
+  opt_out: OptOut,
+  collects_all: Bool,
+  id: AccountId,
+) -> Int {
+  opaque
+
+  due_from_if(pool, opt_out, collects_all, id, pool.participants.keys())
+}
+
+pub spec fn due_from_if(
+  pool: Pool,
+  opt_out: OptOut,
+  collects_all: Bool,
+  id: AccountId,
+  ids: [AccountId],
+) -> Int {
   decreases (10 - level_of(pool, id), ids.size)
 
   child = ids.last() else return 0
-  from_others = due_from(pool, opt_out, id, ids[..ids.size - 1])
+  from_others = due_from_if(pool, opt_out, collects_all, id, ids[..ids.size - 1])
   is_child = pool.participants.has(child) and parent_in(pool, child) == id
-  if not is_child or due_reason(pool, opt_out, child) is not none { return from_others }
+  if not is_child or due_bar(pool, opt_out, child) is not none { return from_others }
 
-  from_its_children = due_from(pool, opt_out, child, pool.participants.keys())
-  from_others + opening_balance(pool, child) + from_its_children - target_of(pool, child)
+  from_its_children = due_from_if(pool, opt_out, collects_all, child, pool.participants.keys())
+  excess = opening_balance(pool, child) + from_its_children - target_of(pool, child)
+  from_others + if is_skipped(pool, opt_out, collects_all, child, excess) { 0 } else { excess }
 }
 
 // Why a participant's sweep should be held back, if it has one.
 pub spec fn due_reason(pool: Pool, opt_out: OptOut, id: AccountId) -> Reason? {
+  opaque
+
+  if due_bar(pool, opt_out, id) is some(reason) { return reason }
+  is_short = is_in_short_branch(pool, opt_out, id)
+  if is_skipped(pool, opt_out, is_short, id, due_excess(pool, opt_out, id)) {
+    return :below_minimum
+  }
+
+  none
+}
+
+// A sweep of this excess is below the minimum, and isn't needed to keep an account from ending
+// negative.
+pub spec fn is_skipped(
+  pool: Pool,
+  opt_out: OptOut,
+  collects_all: Bool,
+  id: AccountId,
+  excess: Int,
+) -> Bool {
+  if excess == 0 or magnitude(excess) >= pool.minimum_transfer { return false }
+  if collects_all and excess > 0 { return false }
+  opt_out.allow_negative or target_of(pool, id) + excess >= 0
+}
+
+// The nearest account with a bar, at or above this one, would end negative against the default
+// unless the small payments under it were collected.
+pub spec fn is_in_short_branch(pool: Pool, opt_out: OptOut, id: AccountId) -> Bool {
+  decreases level_of(pool, id)
+  claim if result { not opt_out.allow_negative }
+
+  if not pool.participants.has(id) { return false }
+  if due_bar(pool, opt_out, id) is none {
+    return is_in_short_branch(pool, opt_out, parent_in(pool, id))
+  }
+
+  not opt_out.allow_negative
+    and opening_balance(pool, id) + from_children_if(pool, opt_out, false, id) < 0
+}
+
+// Why a participant's sweep should be held back, whatever its amount.
+pub spec fn due_bar(pool: Pool, opt_out: OptOut, id: AccountId) -> Reason? {
   opaque
 
   if not opt_out.allow_blocked_pairs and due_block(pool, id) is some(reason) { return reason }
@@ -1120,6 +1239,11 @@ spec fn is_link(pool: Pool, at: Int, link: Link) -> Bool {
     and 1 <= link.level <= 10
 }
 
+spec fn are_due_bars(pool: Pool, opt_out: OptOut, bars: [Reason?]) -> Bool {
+  bars.size == pool.participants.size
+    and every at, bar in bars { bar == due_bar(pool, opt_out, account_at(pool, at)) }
+}
+
 spec fn are_due_reasons(pool: Pool, opt_out: OptOut, reasons: [Reason?]) -> Bool {
   reasons.size == pool.participants.size
     and every at, reason in reasons { reason == due_reason(pool, opt_out, account_at(pool, at)) }
@@ -1135,6 +1259,41 @@ spec fn are_due_excesses(pool: Pool, opt_out: OptOut, excesses: [i128]) -> Bool 
 // What those of these accounts that are its children are due to pay it.
 spec fn paid_to(pool: Pool, opt_out: OptOut, id: AccountId, ids: [AccountId]) -> Int {
   ids.sum(child => if parent_in(pool, child) == id { due_payment(pool, opt_out, child) } else { 0 })
+}
+
+// These are like `are_due_excesses`, `due_excess`, `due_payment` and `paid_to`, for one pass of the
+// planner, which treats every branch alike.
+spec fn are_excesses_if(pool: Pool, opt_out: OptOut, collects_all: Bool, excesses: [i128]) -> Bool {
+  excesses.size == pool.participants.size + 1 and every at, excess in excesses {
+    excess == excess_if(pool, opt_out, collects_all, account_at(pool, at))
+      and magnitude(excess) <= excess_limit()
+  }
+}
+
+spec fn excess_if(pool: Pool, opt_out: OptOut, collects_all: Bool, id: AccountId) -> Int {
+  opening_balance(pool, id)
+    + from_children_if(pool, opt_out, collects_all, id)
+    - target_of(pool, id)
+}
+
+spec fn payment_if(pool: Pool, opt_out: OptOut, collects_all: Bool, id: AccountId) -> Int {
+  excess = excess_if(pool, opt_out, collects_all, id)
+  is_free = pool.participants.has(id) and due_bar(pool, opt_out, id) is none
+  if is_free and not is_skipped(pool, opt_out, collects_all, id, excess) { excess } else { 0 }
+}
+
+spec fn paid_to_if(
+  pool: Pool,
+  opt_out: OptOut,
+  collects_all: Bool,
+  id: AccountId,
+  ids: [AccountId],
+) -> Int {
+  ids.sum(child => if parent_in(pool, child) == id {
+    payment_if(pool, opt_out, collects_all, child)
+  } else {
+    0
+  })
 }
 
 spec fn is_worked_out(pool: Pool, sheet: Worksheet) -> Bool {
@@ -1156,18 +1315,33 @@ spec fn magnitude(amount: Int) -> Int { max(amount, -amount) }
 
 spec fn key_of(entity: Entity) -> EntityKey { EntityKey { bytes: plain_spelling(entity) } }
 
-proof fn from_children_is_a_sum(pool: Pool, opt_out: OptOut, id: AccountId) {
-  claim due_from_children(pool, opt_out, id) == paid_to(pool, opt_out, id, pool.participants.keys())
+proof fn from_children_if_is_a_sum(pool: Pool, opt_out: OptOut, collects_all: Bool, id: AccountId) {
+  claim from_children_if(pool, opt_out, collects_all, id)
+    == paid_to_if(pool, opt_out, collects_all, id, pool.participants.keys())
 }
 
-proof fn children_come_later(pool: Pool, opt_out: OptOut, at: Int) {
+proof fn from_children_is_a_sum(pool: Pool, opt_out: OptOut, id: AccountId) {
+  claim due_from_children(pool, opt_out, id) == paid_to(pool, opt_out, id, pool.participants.keys())
+
+  // A child that sweeps is in the same branch as its parent.
+  is_short = is_in_short_branch(pool, opt_out, id)
+  prove every child in pool.participants.keys() {
+    if parent_in(pool, child) == id {
+      due_payment(pool, opt_out, child) == payment_if(pool, opt_out, is_short, child)
+    }
+  }
+
+  from_children_if_is_a_sum(pool, opt_out, is_short, id)
+}
+
+proof fn children_come_later(pool: Pool, opt_out: OptOut, collects_all: Bool, at: Int) {
   require 0 <= at < pool.participants.size
 
   spec id = account_at(pool, at)
-  claim due_from_children(pool, opt_out, id)
-    == paid_to(pool, opt_out, id, pool.participants.keys()[at + 1..])
+  claim from_children_if(pool, opt_out, collects_all, id)
+    == paid_to_if(pool, opt_out, collects_all, id, pool.participants.keys()[at + 1..])
 
-  from_children_is_a_sum(pool, opt_out, id)
+  from_children_if_is_a_sum(pool, opt_out, collects_all, id)
 }
 
 spec fn due_round(pool: Pool, opt_out: OptOut, id: AccountId) -> Int {
@@ -1328,6 +1502,8 @@ proof fn due_plan_follows_the_rules(pool: Pool, opt_out: OptOut, plan: Plan) {
   prove instructions_leave_balances(pool, plan)
   prove each_instruction_joins_a_parent(pool, plan)
   prove explains_held_sweeps(pool, opt_out, plan)
+  prove holds_only_small_sweeps_as_small(pool, plan)
+  prove pays_small_sweeps_only_against_overdrafts(pool, opt_out, plan)
 }
 
 proof fn balance_is_due(pool: Pool, opt_out: OptOut, balances: Map<AccountId, Int>, id: AccountId) {
