@@ -1,4 +1,5 @@
-// Proves that respelling a pool's entities changes neither its plan nor its refusal.
+// Proves that respelling a pool's entities changes neither its plan nor its refusal, and then what
+// a minimum transfer can't change.
 //
 // Every sweep is proved to meet `can_be_swept`, `explains_refusal` and `follows_the_rules`. These
 // lemmas show that those leave just one answer, and the same one for each spelling.
@@ -231,4 +232,102 @@ proof fn has_what_is_due(
   require are_due_instructions(pool, opt_out, instructions), is_due_instruction(pool, opt_out, due)
 
   claim instructions.has(due)
+}
+
+// The rest compares a pool with what the rules give it if they have no minimum at all. These four
+// terms are those rules, and never read the minimum.
+
+pub spec fn plain_balance(pool: Pool, opt_out: OptOut, id: AccountId) -> Int {
+  plain_excess(pool, opt_out, id) + target_of(pool, id) - plain_payment(pool, opt_out, id)
+}
+
+pub spec fn plain_payment(pool: Pool, opt_out: OptOut, id: AccountId) -> Int {
+  is_swept = pool.participants.has(id) and due_bar(pool, opt_out, id) is none
+  if is_swept { plain_excess(pool, opt_out, id) } else { 0 }
+}
+
+pub spec fn plain_excess(pool: Pool, opt_out: OptOut, id: AccountId) -> Int {
+  opening_balance(pool, id)
+    + plain_from(pool, opt_out, id, pool.participants.keys())
+    - target_of(pool, id)
+}
+
+pub spec fn plain_from(pool: Pool, opt_out: OptOut, id: AccountId, ids: [AccountId]) -> Int {
+  decreases (10 - level_of(pool, id), ids.size)
+
+  child = ids.last() else return 0
+  from_others = plain_from(pool, opt_out, id, ids[..ids.size - 1])
+  is_child = pool.participants.has(child) and parent_in(pool, child) == id
+  if not is_child or due_bar(pool, opt_out, child) is not none { return from_others }
+
+  from_its_children = plain_from(pool, opt_out, child, pool.participants.keys())
+  from_others + opening_balance(pool, child) + from_its_children - target_of(pool, child)
+}
+
+// A plan or a refusal depends on the minimum only through these four.
+pub proof fn minimum_of_0_or_1_changes_nothing(pool: Pool, opt_out: OptOut, id: AccountId) {
+  require pool.minimum_transfer <= 1
+
+  claim due_reason(pool, opt_out, id) == due_bar(pool, opt_out, id)
+  claim due_excess(pool, opt_out, id) == plain_excess(pool, opt_out, id)
+  claim due_payment(pool, opt_out, id) == plain_payment(pool, opt_out, id)
+  claim due_balance(pool, opt_out, id) == plain_balance(pool, opt_out, id)
+
+  nothing_is_skipped(
+    pool,
+    opt_out,
+    is_in_short_branch(pool, opt_out, id),
+    id,
+    pool.participants.keys(),
+  )
+}
+
+proof fn nothing_is_skipped(
+  pool: Pool,
+  opt_out: OptOut,
+  collects_all: Bool,
+  id: AccountId,
+  ids: [AccountId],
+) {
+  require pool.minimum_transfer <= 1
+  decreases (10 - level_of(pool, id), ids.size)
+
+  claim due_from_if(pool, opt_out, collects_all, id, ids) == plain_from(pool, opt_out, id, ids)
+
+  if ids.last() is some(child) {
+    nothing_is_skipped(pool, opt_out, collects_all, id, ids[..ids.size - 1])
+    if pool.participants.has(child) and parent_in(pool, child) == id {
+      nothing_is_skipped(pool, opt_out, collects_all, child, pool.participants.keys())
+    }
+  }
+}
+
+// An account that's refused as overdrawn would end negative with no minimum too.
+pub proof fn minimum_overdraws_no_account(pool: Pool, opt_out: OptOut, refusal: Refusal) {
+  require explains_refusal(pool, opt_out, refusal)
+
+  claim if refusal is :overdrawn(ids) {
+    every id in ids { plain_balance(pool, opt_out, id) < 0 }
+  }
+
+  prove every id: AccountId {
+    if not opt_out.allow_negative and would_end_negative(pool, opt_out, id) {
+      plain_balance(pool, opt_out, id) < 0
+    }
+  } by {
+    collecting_brings_no_less(pool, opt_out, id, pool.participants.keys())
+  }
+}
+
+proof fn collecting_brings_no_less(pool: Pool, opt_out: OptOut, id: AccountId, ids: [AccountId]) {
+  decreases (10 - level_of(pool, id), ids.size)
+
+  claim due_from_if(pool, opt_out, true, id, ids) >= plain_from(pool, opt_out, id, ids)
+
+  if ids.last() is some(child) {
+    collecting_brings_no_less(pool, opt_out, id, ids[..ids.size - 1])
+    if pool.participants.has(child) and parent_in(pool, child) == id {
+      collecting_brings_no_less(pool, opt_out, child, pool.participants.keys())
+    }
+  }
 }
