@@ -50,6 +50,8 @@ fn main() {
   pool.add("C", sweeps.Participant { entity: "Fenced", balance: 7, rule: :zero_balance }, parent: "A")
   if pool.parent_of("C") != "A" { panic("C should be under A") }
   pool.block("Parent", "Fenced")
+  pool.set_minimum_transfer(7)
+  if pool.minimum_transfer != 7 { panic("the minimum should be 7") }
   opt_out = sweeps.OptOut { allow_negative: true, allow_blocked_pairs: true }
   Console.print("{pool.sweep().balances["HQ"]} {pool.sweep_with_opt_out(opt_out).balances["HQ"]}")
 }
