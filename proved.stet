@@ -62,13 +62,8 @@ pub proof fn spelling_changes_no_plan(
 
   same_dues(pool, other, opt_out)
   same_instructions(pool, other, opt_out, plan.instructions, other_plan.instructions)
-  prove every id: AccountId { plan.balances.has(id) == plan.balances.keys().has(id) }
-  prove every id: AccountId {
-    other_plan.balances.has(id) == other_plan.balances.keys().has(id)
-  }
 
   prove every id: AccountId { plan.balances.get(id) == other_plan.balances.get(id) }
-  prove plan.balances == other_plan.balances
   prove every id: AccountId { plan.held_back.has(id) == other_plan.held_back.has(id) }
   prove every id, held in plan.held_back { other_plan.held_back.get(id) == held }
   prove plan.held_back == other_plan.held_back
@@ -133,10 +128,6 @@ proof fn same_dues(pool: Pool, other: Pool, opt_out: OptOut) {
 
   prove every id: AccountId {
     due_excess(pool, opt_out, id) == due_excess(other, opt_out, id)
-  }
-
-  prove every id: AccountId {
-    due_reason(pool, opt_out, id) == due_reason(other, opt_out, id)
   }
 }
 
@@ -217,7 +208,7 @@ proof fn same_instructions(
   }
 
   // The same goes the other way.
-  prove every each in second { first.has(each) } by { has_what_is_due(pool, opt_out, first, each) }
+  prove every each in second { first.has(each) }
   prove are_in_paying_order(pool, second)
 
   same_members_sorted(first, second, (a, b) => goes_before(pool, a, b))

@@ -301,7 +301,6 @@ fn Pool.worksheet(self, opt_out: OptOut) -> Worksheet {
   if are_short.has(true) {
     collected = @excesses(links, bars, opt_out, collects_all: true)
     for at, is_short in are_short {
-      invariant excesses.size == links.size + 1
       invariant every i, excess in excesses {
         excess == excess_if(self, opt_out, i < at and are_short[i], account_at(self, i))
           and magnitude(excess) <= excess_limit()
@@ -315,7 +314,7 @@ fn Pool.worksheet(self, opt_out: OptOut) -> Worksheet {
 
   var reasons = bars
   for at in 0..links.size {
-    invariant reasons.size == links.size
+    // The accounts that are done have their final reason, and the rest still have just their bar.
     invariant every i in 0..at { reasons[i] == due_reason(self, opt_out, account_at(self, i)) }
     invariant every i in at..links.size {
       reasons[i] == due_bar(self, opt_out, account_at(self, i))
@@ -529,9 +528,6 @@ fn Pool.short_branches(
   var are_short = List<Bool>()
   for at, link in links {
     invariant are_short.size == at
-    invariant every i, is_short in are_short {
-      is_short == is_in_short_branch(self, opt_out, account_at(self, i))
-    }
 
     is_short = if bars[at] is none {
       link.parent < links.size and are_short[link.parent]
@@ -638,6 +634,7 @@ fn Pool.instructions(self, sheet: Worksheet) -> List<Instruction> {
 
   var instructions = List<Instruction>()
   for round in 0..deepest_level + 1 {
+    // Each round starts with all the earlier ones paid.
     invariant are_paid_up_to(self, sheet.opt_out, instructions, round, 0)
 
     for at, own_round in rounds {
@@ -1483,8 +1480,6 @@ proof fn due_plan_follows_the_rules(pool: Pool, opt_out: OptOut, plan: Plan) {
     } else {
       not plan.balances.has(id)
     }
-  } by {
-    balance_is_due(pool, opt_out, plan.balances, id)
   }
 
   prove every id: AccountId {
@@ -1502,18 +1497,7 @@ proof fn due_plan_follows_the_rules(pool: Pool, opt_out: OptOut, plan: Plan) {
   prove instructions_leave_balances(pool, plan)
   prove each_instruction_joins_a_parent(pool, plan)
   prove explains_held_sweeps(pool, opt_out, plan)
-  prove holds_only_small_sweeps_as_small(pool, plan)
   prove pays_small_sweeps_only_against_overdrafts(pool, opt_out, plan)
-}
-
-proof fn balance_is_due(pool: Pool, opt_out: OptOut, balances: Map<AccountId, Int>, id: AccountId) {
-  require are_due_balances(pool, opt_out, balances)
-
-  claim if is_account(pool, id) {
-    balances.get(id) == due_balance(pool, opt_out, id)
-  } else {
-    not balances.has(id)
-  }
 }
 
 proof fn inflow_is_due(pool: Pool, opt_out: OptOut, instructions: [Instruction], id: AccountId) {
@@ -1531,7 +1515,6 @@ proof fn inflow_is_due(pool: Pool, opt_out: OptOut, instructions: [Instruction],
     })
   } by {
     sum_at_one_id(pool, swept_by(pool, each), inflow(each, id))
-    prove inflow(each, id) == due_inflow(pool, opt_out, swept_by(pool, each), id)
   }
 
   sum_by_rows_or_columns(
