@@ -31,7 +31,6 @@
 - A pool that has an uncovered overdraft is refused for that, even if a balance or a sweep wouldn't fit either.
 - A sub-header whose children leave it exactly at a target below zero has no sweep. It would still end negative, so the pool is refused as overdrawn unless I allow that.
 - A sweep that's held back is listed once, for the first reason that isn't lifted: blocked with its parent, blocked further above, aimed below zero, or below the minimum.
-- If I allow negative participants, every sweep below the minimum is held back, even one that would cover an overdraft.
 - A sweep isn't paid below the minimum to keep a balance within 64 bits. The pool is refused as out of range.
 - A pair that names one entity twice, even in two spellings, holds back each account of that entity that has another of them above it.
 - A blocked pair may name entities that have no account in the pool, so one list can serve a whole group.

@@ -1,5 +1,5 @@
 # sweeps
-A Stet package that turns a cash pool's end-of-day balances into zero-balance and threshold sweeps. It returns the instructions, the balances that they leave, and every sweep that it held back, with the reason. Accounts sweep with the header, or through sub-headers. By default, no participant ends negative, and no account sweeps while its legal entity is blocked with that of an account above it.
+A Stet package that turns a cash pool's end-of-day balances into zero-balance and threshold sweeps. It returns the instructions, the balances that they leave, and every sweep that it held back, with the reason. Accounts sweep with the header, or through sub-headers, and a minimum transfer skips the sweeps that aren't worth their fee. By default, no participant ends negative, and no account sweeps while its legal entity is blocked with that of an account above it.
 
 ## Using it
 In your project, run `stet add DIR treasury/sweeps`, where DIR is this folder. The package only computes, so it needs no grants.
@@ -44,6 +44,7 @@ That's demo/main.stet, and it prints:
 | `pool.add(id, participant, parent: other)` | Adds an account under the header or a participant | Those, and then `:unknown_parent(id)`, or `:too_deep(id)` past level 10 |
 | `pool.parent_of(id)` | Returns a participant's parent, and none for any other id | |
 | `pool.block(first, second)` | Bars sweeps between two entities, in both directions | |
+| `pool.set_minimum_transfer(amount)` | Sets the minimum, which `pool.minimum_transfer` reads back | `NegativeMinimum { amount }` |
 | `pool.sweep()` | Returns the plan | `:overdrawn(ids)`, or `:header_out_of_range` if the header's new balance, or a sub-header's new balance or sweep, doesn't fit in an Int |
 
 - Amounts are Ints, in the minor units of one currency. Use a pool for each currency.
@@ -58,6 +59,7 @@ A sweep is held back whole, for the first of these that applies and isn't lifted
 | `:blocked_pair` | The account's entity is blocked with its parent's | `allow_blocked_pairs` |
 | `:blocked_above(id)` | It's blocked with that of an account further up, whether or not that one sweeps. `id` is the nearest, and may be the header | `allow_blocked_pairs` |
 | `:target_below_zero` | Its target is below zero | `allow_negative` |
+| `:below_minimum` | Its amount is below the minimum transfer, and it isn't needed against an overdraft | Neither |
 
 ## Sub-headers
 An account's parent is the header, unless you name a participant that's already in the pool. A participant with children is a sub-header. The header's children are at level 1, and level 10 is the deepest.
@@ -73,6 +75,21 @@ SALES pays DE 400, DE pays the header 150, and DE pays PAYROLL 300.
 - A sub-header's sweep takes it to its target once its children's sweeps are paid, leaving out any that are held back. If that's nothing, it has no sweep.
 - If its own sweep is held back, its children still sweep with it, and it ends with what they leave it. So it can be `:overdrawn` though it started in credit.
 - If you pay a held-back sweep by hand, the cash stops at the parent, since the parent's own sweep left it out.
+
+## The minimum transfer
+A pool has one minimum, for every level and both directions. It starts at 0, and you can set it at any time.
+
+```stet
+pool.set_minimum_transfer(50)
+```
+
+A sweep of 49 is then held back whole, and one of 50 is paid. No amount is rounded up. A sub-header's sweep leaves out its children's that are held back, and that amount is what's compared.
+
+The minimum is only there to save fees, so it never gets a pool refused as `:overdrawn`. **Unless you set `allow_negative`, two kinds of sweep are paid in full though they're below it:**
+- One whose account would end negative without it. An account at -10 with a target of 20 gets its 30.
+- The payments on their way up to a sub-header that's blocked or has a target below zero, if it would end negative with them held back. All of those are paid, even if fewer would do.
+
+With `allow_negative`, these are held back too, and the account ends negative.
 
 ## Naming entities
 Two names are the same entity if they're equal once every space, tab, carriage return and line feed is left out, and the letters A to Z are read as a to z. So a pair that names "Acme Trust" also blocks "ACME TRUST " and "AcmeTrust". That goes for the header's entity, each participant's and both names of a pair, whether you block it before or after you add the account.
@@ -107,11 +124,15 @@ For every pool, with or without the opt-out:
 - At every level, a participant that isn't listed as held back ends at exactly zero, or exactly its target.
 - Each instruction moves a positive amount between a participant and its parent, and paying them all leaves exactly the plan's balances.
 - A sweep that's held back is the one that would take its account from its final balance to its target. Its reason is the first that's true and wasn't lifted, and names the nearest block.
+- A sweep is held back as `:below_minimum` only if its amount is below your minimum. One below the minimum is paid only in the two cases that "The minimum transfer" gives.
+- With a minimum of 0 or 1, each account's sweep, reason and final balance are those that the rules give with no minimum at all, and so the plan or refusal is too.
+- Whatever the minimum, an account that's refused as `:overdrawn` would end negative with no minimum too.
 - A participant has no sweep of its own among the instructions if it's held back or its children leave it at its target. Each of the others has exactly one.
 - Payments to a parent come first, deepest level first, and then payments from one. Otherwise they follow the order that the accounts were added.
 - A pool is refused only if a participant would end negative against the default, or a final balance or a sweep wouldn't fit. If both apply, it's refused as `:overdrawn`.
 - `:overdrawn` names exactly the participants that would end negative, once each and in the order that they were added. Each of them starts negative or has children.
 - `add` and `block` record what they're given and change nothing else, and `parent_of` reads the parent back. `add` refuses just a duplicate, a sweep that's too large, an unknown parent or a level past 10. It gives the first of those, and the account, and leaves the pool unchanged.
+- The minimum starts at 0. `set_minimum_transfer` refuses just an amount below zero, and then leaves the pool unchanged. Otherwise it changes the minimum and nothing else.
 - No method that edits a pool takes back a blocked pair or changes an account's entity or parent, and your program can't edit its fields.
 - Every call ends, and none panics.
 
@@ -131,6 +152,6 @@ Nothing above rests on a check at run time.
 - That leaving out the overdrawn accounts, and those under them, gets a plan, on pools whose amounts are too small to go out of range.
 - That each ban stops an importer's build from calling `sweep_with_opt_out`, and still lets it call `sweep` (test/ban.sh).
 - That a program can make every call, and ban the opt-out by name, whether it holds this as a package, a folder or a plain module (test/import.sh).
-- Size: test/large.stet fills and sweeps a pool of a million accounts and 100,000 blocked pairs, with the accounts' entities padded and in capitals, which took 1 s and 440 MB. test/large_nested.stet does that over ten levels, with every entity on the list, which took 2.6 s and 480 MB.
+- Size: test/large.stet fills and sweeps a pool of a million accounts and 100,000 blocked pairs, with the accounts' entities padded and in capitals, which took 0.6 s and 440 MB. test/large_nested.stet does that over ten levels, with every entity on the list, which took 1.6 s and 490 MB. test/large_minimum.stet adds a minimum, with half of the accounts under sub-headers that need their small payments, which took 1.8 s and 530 MB.
 
-tests/model.tests also compares whole plans with a plain model, on generated pools, levels and spellings.
+tests/model.tests also compares whole plans with a plain model, on generated pools, levels, minimums and spellings.
