@@ -107,50 +107,67 @@ To lift a default, import `OptOut` too, and set `allow_negative`, `allow_blocked
 plan = pool.sweep_with_opt_out(OptOut { allow_negative: true })
 ```
 
-To ban that call from your program, put this in its package.stet. `nobody may use other opt-outs` bans it too.
+To ban that call from your program, put this in its package.stet:
 
     limits
       nobody may use treasury/sweeps.Pool.sweep_with_opt_out
 
-If you keep sweeps.stet among your own source, as a plain module or a trusted folder, `other opt-outs` doesn't cover it. Ban it by name, with the module's path in place of `treasury/sweeps`.
+`nobody may use other opt-outs` bans it too, except in two cases, so prefer the ban by name:
+- Another package that you've marked `trusted` can still make the call for you.
+- It doesn't cover sweeps.stet if you keep that among your own source, as a plain module or a trusted folder. To ban it by name there, put the module's path in place of `treasury/sweeps`.
 
 ## What's proved
-For every pool, with or without the opt-out:
+These hold for every pool, with or without the opt-out. Entities are matched just as "Naming entities" says.
+
+Money:
 - The total of all balances after the sweeps equals the total before.
 - Unless you set `allow_negative`, no participant ends negative, and paying the instructions in order never has one pay more than it holds at that moment.
-- Unless you set `allow_blocked_pairs`, no instruction joins a blocked pair, and no account sweeps with its parent while its entity is blocked with that of any account above it.
-- A sweep is held back as blocked only if your list pairs its account's entity with its parent's, or with that of the account above it that the reason names. Here and above, names are matched just as "Naming entities" says.
-- Changing only the spacing of entities' names, or the case of A to Z in them, changes no instruction, balance, held-back sweep or refusal.
 - At every level, a participant that isn't listed as held back ends at exactly zero, or exactly its target.
+
+Instructions:
 - Each instruction moves a positive amount between a participant and its parent, and paying them all leaves exactly the plan's balances.
-- A sweep that's held back is the one that would take its account from its final balance to its target. Its reason is the first that's true and wasn't lifted, and names the nearest block.
-- A sweep is held back as `:below_minimum` only if its amount is below your minimum. One below the minimum is paid only in the two cases that "The minimum transfer" gives.
-- With a minimum of 0 or 1, each account's sweep, reason and final balance are those that the rules give with no minimum at all, and so the plan or refusal is too.
-- Whatever the minimum, an account that's refused as `:overdrawn` would end negative with no minimum too.
-- A participant has no sweep of its own among the instructions if it's held back or its children leave it at its target. Each of the others has exactly one.
+- Each participant sweeps with its parent exactly once, unless it's held back or is already at its target once its children's sweeps are paid. Then it doesn't sweep with its parent at all.
 - Payments to a parent come first, deepest level first, and then payments from one. Otherwise they follow the order that the accounts were added.
-- A pool is refused only if a participant would end negative against the default, or a final balance or a sweep wouldn't fit. If both apply, it's refused as `:overdrawn`.
+- A held-back sweep is the one that would take its account from its final balance to its target. Its reason is the first that applies and wasn't lifted. `:blocked_above` names the nearest account that it's blocked with.
+
+Blocked pairs:
+- Unless you set `allow_blocked_pairs`, no instruction joins a blocked pair, and no account sweeps with its parent while its entity is blocked with that of any account above it.
+- A sweep is held back as blocked only if your list pairs its account's entity with its parent's, or with that of the account above it that the reason names.
+- Changing only the spacing of entities' names, or the case of A to Z in them, changes no instruction, balance, held-back sweep or refusal.
+
+The minimum:
+- A sweep is held back as `:below_minimum` only if its amount is below your minimum.
+- A sweep below the minimum is paid only in the two cases that "The minimum transfer" gives. For the second, what's proved is that it's a payment to a parent, somewhere under such a sub-header. It may not reach that sub-header or help it (REVIEWS.md has an example).
+- A minimum of 0 or 1 gives the same plan or refusal as having no minimum.
+- Whatever the minimum, an account that's refused as `:overdrawn` would end negative with no minimum too.
+
+Refusals:
+- A pool is refused only if a participant would end negative without `allow_negative`, or a final balance or a sweep wouldn't fit in an Int. If both apply, it's refused as `:overdrawn`.
 - `:overdrawn` names exactly the participants that would end negative, once each and in the order that they were added. Each of them starts negative or has children.
-- `add` and `block` record what they're given and change nothing else, and `parent_of` reads the parent back. `add` refuses just a duplicate, a sweep that's too large, an unknown parent or a level past 10. It gives the first of those, and the account, and leaves the pool unchanged.
+
+The calls:
+- `add` and `block` record what they're given and change nothing else, and `parent_of` reads the parent back.
+- `add` refuses just a duplicate, a sweep that's too large, an unknown parent or a level past 10. Its error names the account and the first of those faults, and the pool is left unchanged.
 - The minimum starts at 0. `set_minimum_transfer` refuses just an amount below zero, and then leaves the pool unchanged. Otherwise it changes the minimum and nothing else.
 - No method that edits a pool takes back a blocked pair or changes an account's entity or parent, and your program can't edit its fields.
 - Every call ends, and none panics.
 
-The compiler also checks that the package's planner can be reached only through `sweep` and `sweep_with_opt_out`, and, when test/routes.sh runs, that no other call in the package leads to either of them. So once the opt-out is banned, only `sweep` runs the planner, and only on the pool that you give it.
+The compiler also checks that the package has no way round your ban. Only `sweep` and `sweep_with_opt_out` can work out a plan, and nothing else in the package calls either of them. That last part is checked when test/routes.sh runs.
 
 ## Where the proofs stop
-- They're about the plan as it's returned. A `Plan` is plain data, so neither they nor the ban stop your program from editing one, or from paying a held-back instruction.
+- They're about the plan as it's returned. A `Plan` is plain data, so neither they nor the ban stop your program from editing one, or from paying a held-back instruction. Paying one from a sub-header to its child can overdraw the sub-header, since the plan didn't fund it.
 - They take the balances, entities and pairs as you give them. A pair doesn't block an account whose entity differs from it by more than spacing and the case of A to Z.
 - An account is only tested against those above it. So cash can pass between two blocked participants in different branches, by way of an account that's above both.
 - Only final balances are known to fit in an Int. The header's or a sub-header's running balance, partway through the instructions, may not.
 - They say nothing about time, or running out of memory.
+- Your program doesn't inherit the proof that nothing panics. If it says `must not panic` and calls `sweep`, its release is refused. `must only panic explicitly` works.
 
 Nothing above rests on a check at run time.
 
 ## What's only tested
 - The wording of the messages.
 - That leaving out the overdrawn accounts, and those under them, gets a plan, on pools whose amounts are too small to go out of range.
-- That each ban stops an importer's build from calling `sweep_with_opt_out`, and still lets it call `sweep` (test/ban.sh).
+- That each ban stops an importer's own code from calling `sweep_with_opt_out`, and still lets it call `sweep` (test/ban.sh).
 - That a program can make every call, and ban the opt-out by name, whether it holds this as a package, a folder or a plain module (test/import.sh).
 - Size: test/large.stet fills and sweeps a pool of a million accounts and 100,000 blocked pairs, with the accounts' entities padded and in capitals, which took 0.6 s and 440 MB. test/large_nested.stet does that over ten levels, with every entity on the list, which took 1.6 s and 490 MB. test/large_minimum.stet adds a minimum, with half of the accounts under sub-headers that need their small payments, which took 1.8 s and 530 MB.
 
