@@ -37,3 +37,40 @@ I ran each of these. They follow README.md or NOTES.md, but could hurt a user.
 6. **A program that says `must not panic` can't be released if it calls `sweep`.** demo/main.stet with that line, importing treasury/sweeps, is refused because "`sweep` may panic", even after `stet prove deps`. The package's own release proves every guard, so this may be the toolchain's limit. `must only panic explicitly` works. README.md didn't give this gap, and now does.
 
 Two more gaps need amounts near 9 × 10¹⁸, so I don't expect them to hurt: a running balance can pass 64 bits, and a minimum can get a pool refused as out of range.
+
+## 2027-01-07, at 9b698b5
+The code is as it was for the review above, so I looked where that one didn't. I tried:
+- More ways round the ban: an alias, a distinct type, a trait, a port's provider, a task, an iterator, a parameter's default, a second program, a library, an export, and a second copy of the package. All were refused, but for the last.
+- 200,000 random pools, by default. Adding the accounts in another order changed no balance or held-back sweep, scaling every amount scaled the balances, and sweeping the final balances again paid nothing.
+- Each of the first 256 characters, at every place in a name of up to 140, in an optimized build. All matched as README.md says.
+- The tests as JavaScript, as Wasm and optimized, and an importer's own tests and claims.
+- A million accounts with dense pairs, pairs of one entity, 200-character names, or refused calls between the additions. Filling a pool and sweeping it twice took under 5 s when optimized, and under 11 s in a development build.
+- The messages, with commas, quotes, line feeds and control characters in the ids.
+
+I found no wrong plan and no panic.
+
+### Bugs
+**1. The ban by name misses a second copy of the package, which another package can bring with it.**
+- Input: a package acme/helper adds this folder as `bank/sweeps`. Its `pub fn hq()` builds a pool whose header HQ, of entity P, has 0. B, of entity F, has 20 and is zero-balance, and P is blocked with F. It calls `sweep_with_opt_out` with `allow_blocked_pairs`, and returns HQ's final balance.
+
+  A program adds this folder as `treasury/sweeps`, and then adds acme/helper, which brings bank/sweeps along. It marks the helper `trusted`, prints `helper.hq()`, and has both of README.md's bans:
+
+      limits
+        nobody may use treasury/sweeps.Pool.sweep_with_opt_out
+        nobody may use other opt-outs
+
+- Right answer: the build is refused. NOTES.md's rule 7 says that once the option is banned, no other call lifts a default. README.md gives the ban by name as the one that stops a trusted package, and has no exception for it.
+- What it did: `stet release` passed, though it listed the opt-out under Risks. The program printed 20, so the money crossed the blocked pair.
+- With only the ban by name, it also gets through if the helper is granted the opt-out in place of being trusted, or if the program adds and calls the second copy itself. `other opt-outs` stops those two. A line for `bank/sweeps` stops the trusted helper. This may be the toolchain's limit, since the two copies have the same hash but it tells them apart by name.
+
+### For the owner to decide
+I ran each of these, and none is in the list above.
+1. **A minimum can cost more fees than having none.** HQ has 1,000. Nine sub-headers with 0 each form a chain below it, and under the last, A has 10 and B has -10. All are zero-balance. With no minimum there are 2 instructions. With a minimum of 50 there are 10, each for 10, since A's is held back and B is funded from HQ through every level. About 1 in 1,300 of my random plans grew. It bears on NOTES.md's question 1.
+2. **One account that's given twice is swept twice if its id is spelled differently.** "A", "A " and "a", each at -100, get 100 each from HQ. README.md says that ids are compared exactly, but the same slips in an entity's name are forgiven.
+3. **An account with a blank entity is swept with no warning.** With P blocked with T, an account whose entity is "", as a missing field would give, pays its 900 to a header of entity P.
+4. **One target below zero can stop the whole pool, though the header has the cash.** HQ has 1,000,000. OD has -500 and a target of -100, and S has 500. There's no plan, even for S. It's the same if DE has 0 and a target of -1, and its child needs 100. `allow_negative` would lift the default for every account.
+5. **A blocked sub-header still funds other entities' accounts under it.** TRUST has 900 and is blocked with HQ. OPS, of a third entity, is under it with -900. TRUST pays OPS all 900, and nothing is listed as held back.
+6. **The header has no limit.** With 0 in HQ, a mistyped target of 5,000,000,000 is paid in full.
+7. **A program that says `must terminate` can't be released if it calls `sweep`.** demo/main.stet with that line, importing treasury/sweeps, is refused at sweeps.stet:424, even after `stet prove deps`. README.md says that every call ends, and only gives this gap for `must not panic`.
+8. **Adding a library that's built on this one looks like a failure.** For a helper that only calls `sweep`, `stet add` exits with 3 and "NOT READY". It lists sweeps.stet's guards as unproved, and says that the author has to fix them. A program that uses the helper is still released, and works. This and the last may be the toolchain's limits.
+9. **An importer can't save a plan as JSON, or print it whole.** `Saved is json.Json`, on a record that holds a `Plan`, is refused because of `Reason`, which the importer can't mend. `"{plan}"` is refused too. So a plan that waits for approval has to be copied into the importer's own types.
