@@ -1,8 +1,7 @@
 # Notes
 
 ## Open questions
-1. **Should a sweep below the minimum be paid when holding it back would leave its account negative?** The ticket holds back every such sweep and has the rest of the plan go ahead, but rule 2 lets no participant end negative. For now it's paid in full, since the minimum is only there to save fees. The other way to keep rule 2 is to refuse the whole pool for a small overdraft.
-2. **Which small sweeps should be paid when a sub-header can't do without them?** One that's blocked, or has a target below zero, gets nothing from its parent, so holding back its children's small payments can overdraw it. For now all the small payments on their way up to it are then made, even if fewer would cover it. The other ways are to pick some of them, or to refuse the pool.
+None.
 
 ## Rules that must always hold
 1. No money appears or vanishes: the total after the sweeps is the total before, to the cent.
@@ -31,6 +30,8 @@
 - A pool that has an uncovered overdraft is refused for that, even if a balance or a sweep wouldn't fit either.
 - A sub-header whose children leave it exactly at a target below zero has no sweep. It would still end negative, so the pool is refused as overdrawn unless I allow that.
 - A sweep that's held back is listed once, for the first reason that isn't lifted: blocked with its parent, blocked further above, aimed below zero, or below the minimum.
+- Unless I allow negative participants, a sweep below the minimum is paid in full if its account would otherwise end negative.
+- The small payments that help a short sub-header are all made, even if fewer would do, since picking some would make the plan depend on the accounts' order. A sub-header is short if it's blocked or has a target below zero, and would end negative, against the default, with them held back.
 - A sweep isn't paid below the minimum to keep a balance within 64 bits. The pool is refused as out of range.
 - A pair that names one entity twice, even in two spellings, holds back each account of that entity that has another of them above it.
 - A blocked pair may name entities that have no account in the pool, so one list can serve a whole group.
