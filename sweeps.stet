@@ -48,6 +48,11 @@ pub type Pool {
   claim not @participants.has(@header.id)
   claim every _, participant in @participants { participant.sweep_fits() }
 
+  // No list can be checked against a blank name.
+  claim not is_blank_name(@header.entity)
+  claim every _, participant in @participants { not is_blank_name(participant.entity) }
+  claim every pair in @blocked_pairs { not is_blank_name(pair.0) and not is_blank_name(pair.1) }
+
   // An account comes after its parent, and is one level below it.
   claim every id, place in @nested {
     @participants.position(id) is some(position)
@@ -1198,6 +1203,11 @@ pub spec fn plain_spelling(entity: Entity) -> [u8] {
   Text(entity).bytes
     .filter(byte => byte != ' ' and byte != '\t' and byte != '\r' and byte != '\n')
     .map(byte => if 'A' <= byte <= 'Z' { u8(byte - 'A' + 'a') } else { byte })
+}
+
+// The name is empty, or has only spaces, tabs, carriage returns and line feeds.
+pub spec fn is_blank_name(entity: Entity) -> Bool {
+  every byte in Text(entity).bytes { byte == ' ' or byte == '\t' or byte == '\r' or byte == '\n' }
 }
 
 pub spec fn wanted_balance(participant: Participant) -> Int {
