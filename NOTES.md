@@ -20,6 +20,7 @@ None.
 14. A sweep is held back as below the minimum only if its amount is below my minimum.
 15. With a minimum of 0 or 1, every pool gets the plan or refusal that the other rules alone give it.
 16. The minimum never has an account refused as overdrawn that wouldn't be without it.
+17. No pool ever holds an account or a pair with a blank name for an entity. A call that's refused for one changes nothing.
 
 ## Other rules
 - The header isn't a participant. It carries the group's net debt, with no limit of its own.
@@ -34,4 +35,5 @@ None.
 - The small payments that help a short sub-header are all made, even if fewer would do, since picking some would make the plan depend on the accounts' order. A sub-header is short if it's blocked or has a target below zero, and would end negative, against the default, with them held back.
 - A sweep isn't paid below the minimum to keep a balance within 64 bits. The pool is refused as out of range.
 - A pair that names one entity twice, even in two spellings, holds back each account of that entity that has another of them above it.
+- Only an entity's name is refused for being blank. An account's id may be any text.
 - A blocked pair may name entities that have no account in the pool, so one list can serve a whole group.

@@ -39,11 +39,11 @@ That's demo/main.stet, and it prints:
 
 | Call | What it does | It fails with |
 |-|-|-|
-| `Pool(header)` | Starts a pool. The header may end negative | |
-| `pool.add(id, participant)` | Adds an account, whose rule is `:zero_balance` or `:threshold(target)` | `:duplicate(id)`, or `:sweep_too_large(id)` if the gap between its balance and its target doesn't fit in an Int |
-| `pool.add(id, participant, parent: other)` | Adds an account under the header or a participant | Those, and then `:unknown_parent(id)`, or `:too_deep(id)` past level 10 |
+| `Pool(header)` | Starts a pool. The header may end negative | `:blank_entity(id)`, with the header's id |
+| `pool.add(id, participant)` | Adds an account, whose rule is `:zero_balance` or `:threshold(target)` | `:duplicate(id)`, `:sweep_too_large(id)` if the gap between its balance and its target doesn't fit in an Int, or `:blank_entity(id)` |
+| `pool.add(id, participant, parent: other)` | Adds an account under the header or a participant | Those, with `:unknown_parent(id)`, or `:too_deep(id)` past level 10, coming before `:blank_entity(id)` |
 | `pool.parent_of(id)` | Returns a participant's parent, and none for any other id | |
-| `pool.block(first, second)` | Bars sweeps between two entities, in both directions | |
+| `pool.block(first, second)` | Bars sweeps between two entities, in both directions | `BlankInPair { first, second }` |
 | `pool.set_minimum_transfer(amount)` | Sets the minimum, which `pool.minimum_transfer` reads back | `NegativeMinimum { amount }` |
 | `pool.sweep()` | Returns the plan | `:overdrawn(ids)`, or `:header_out_of_range` if the header's new balance, or a sub-header's new balance or sweep, doesn't fit in an Int |
 
@@ -93,6 +93,8 @@ With `allow_negative`, these are held back too, and the account ends negative.
 
 ## Naming entities
 Two names are the same entity if they're equal once every space, tab, carriage return and line feed is left out, and the letters A to Z are read as a to z. So a pair that names "Acme Trust" also blocks "ACME TRUST " and "AcmeTrust". That goes for the header's entity, each participant's and both names of a pair, whether you block it before or after you add the account.
+
+A name is blank if it's empty, or has only those four kinds of spacing. No list can be checked against one, so starting a pool, adding an account or blocking a pair with a blank name fails, and changes nothing. A placeholder such as "-" isn't blank.
 
 **Nothing else is ignored.** Punctuation, extra words, other kinds of space (such as a no-break space), accents and the case of other letters all make a different entity, which is swept with no warning. "Acme Trust" doesn't block "Acme-Trust" or "Acme Trust Ltd", and "Société" doesn't block "SOCIÉTÉ". **So use company codes in place of names,** both for your accounts and on your list.
 
@@ -147,7 +149,8 @@ Refusals:
 
 The calls:
 - `add` and `block` record what they're given and change nothing else, and `parent_of` reads the parent back.
-- `add` refuses just a duplicate, a sweep that's too large, an unknown parent or a level past 10. Its error names the account and the first of those faults, and the pool is left unchanged.
+- `add` refuses just a duplicate, a sweep that's too large, an unknown parent, a level past 10 or a blank entity. Its error names the account and the first of those faults, and the pool is left unchanged.
+- No pool holds a header, a participant or a pair with a blank name for an entity. `Pool(header)` and `block` refuse just such a name, and `block` then leaves the pool unchanged.
 - The minimum starts at 0. `set_minimum_transfer` refuses just an amount below zero, and then leaves the pool unchanged. Otherwise it changes the minimum and nothing else.
 - No method that edits a pool takes back a blocked pair or changes an account's entity or parent, and your program can't edit its fields.
 - Every call ends, and none panics.

@@ -74,12 +74,13 @@ pub type Pool {
       }
   }
 
-// Each case names the account that was being added.
+// Each case names the account that was being added, or the header that a pool was to start with.
 pub type BadAccount =
   | duplicate(AccountId)
   | sweep_too_large(AccountId)
   | unknown_parent(AccountId)
   | too_deep(AccountId)
+  | blank_entity(AccountId)
 
 BadAccount is Shown {
   fn text(self) -> Text {
@@ -88,14 +89,23 @@ BadAccount is Shown {
       :sweep_too_large(id) => "the sweep for account {id} doesn't fit in 64 bits"
       :unknown_parent(id) => "the parent of account {id} isn't in the pool"
       :too_deep(id) => "account {id} would be more than {deepest_level} levels below the header"
+      :blank_entity(id) => "the entity of account {id} is blank"
     }
   }
 }
 
-pub fn Pool.new(take header: Header) -> Pool {
-  claim result.header == old header and result.participants.is_empty()
-  claim result.blocked_pairs.is_empty() and result.minimum_transfer == 0
+pub fn Pool.new(take header: Header) -> Pool fails BadAccount {
+  claim fails == is_blank_name(old header.entity)
+  claim if fails problem { problem == :blank_entity(old header.id) }
+  claim if succeeds {
+    result.header == old header and result.participants.is_empty()
+  }
 
+  claim if succeeds {
+    result.blocked_pairs.is_empty() and result.minimum_transfer == 0
+  }
+
+  if header.entity.is_blank() { fail :blank_entity(header.id) }
   Pool { header, participants: Map(), blocked_pairs: Set(), nested: Map(), minimum_transfer: 0 }
 }
 
@@ -120,13 +130,18 @@ pub fn Pool.add(edit self, id: AccountId, participant: Participant, parent: Acco
 
   if id == @header.id or @participants.has(id) { fail :duplicate(id) }
   if not participant.sweep_fits() { fail :sweep_too_large(id) }
+
+  var place: Place? = none
   if parent is some(sub_header) and sub_header != @header.id {
     if not @participants.has(sub_header) { fail :unknown_parent(id) }
     level = (@nested.get(sub_header)?.level else 1) + 1
     if level > deepest_level { fail :too_deep(id) }
-    @nested[id] = Place { parent: sub_header, level }
+    place = Place { parent: sub_header, level }
   }
 
+  if participant.entity.is_blank() { fail :blank_entity(id) }
+
+  if take place is some(nested_place) { @nested[id] = nested_place }
   @participants[id] = participant
 }
 
@@ -138,14 +153,30 @@ pub fn Pool.parent_of(self, id: AccountId) -> AccountId? {
   @nested.get(id)?.parent else @header.id
 }
 
+pub data BlankInPair { first: Entity, second: Entity }
+
+BlankInPair is Shown {
+  fn text(self) -> Text {
+    "the pair of \"{@first}\" and \"{@second}\" has a blank name"
+  }
+}
+
 // Bars sweeps between two legal entities, in both directions.
-pub fn Pool.block(edit self, first: Entity, second: Entity) {
-  claim every pair: (Entity, Entity) {
-    @blocked_pairs.has(pair) == (pair == (first, second) or (old @blocked_pairs).has(pair))
+pub fn Pool.block(edit self, first: Entity, second: Entity) fails BlankInPair {
+  claim fails == (is_blank_name(first) or is_blank_name(second))
+  claim if fails problem {
+    problem == BlankInPair { first, second } and identical(self, old self)
+  }
+
+  claim if succeeds {
+    every pair: (Entity, Entity) {
+      @blocked_pairs.has(pair) == (pair == (first, second) or (old @blocked_pairs).has(pair))
+    }
   }
 
   claim identical(self, Pool { ..old self, blocked_pairs: @blocked_pairs })
 
+  if first.is_blank() or second.is_blank() { fail BlankInPair { first, second } }
   @blocked_pairs.add((first, second))
 }
 
@@ -729,10 +760,14 @@ type EntityKey { bytes: List<u8> }
 fn Entity.key(self) -> EntityKey {
   claim result == key_of(self)
 
-  // This isn't `is_space`, which would leave out a form feed too.
-  kept = Text(self).bytes.filter(byte => byte is not ' ' | '\t' | '\r' | '\n')
+  kept = Text(self).bytes.filter(byte => not is_spacing(byte))
   EntityKey { bytes: kept.lower_ascii() }
 }
+
+fn Entity.is_blank(self) -> Bool { Text(self).bytes.all(byte => is_spacing(byte)) }
+
+// This isn't `is_space`, which would take a form feed too.
+fn is_spacing(byte: u8) -> Bool { byte is ' ' | '\t' | '\r' | '\n' }
 
 fn Rule.target(self) -> Int {
   match self {
@@ -1154,6 +1189,7 @@ pub spec fn fault_in(
   if not participant.sweep_fits() { return :sweep_too_large(id) }
   if parent != pool.header.id and not pool.participants.has(parent) { return :unknown_parent(id) }
   if level_of(pool, parent) >= 10 { return :too_deep(id) }
+  if is_blank_name(participant.entity) { return :blank_entity(id) }
   none
 }
 

@@ -203,6 +203,8 @@ test "a failure or a reason says what's wrong" {
   expect "{BadAccount.sweep_too_large("A")}" == "the sweep for account A doesn't fit in 64 bits"
   expect "{BadAccount.unknown_parent("A")}" == "the parent of account A isn't in the pool"
   expect "{BadAccount.too_deep("A")}" == "account A would be more than 10 levels below the header"
+  expect "{BadAccount.blank_entity("A")}" == "the entity of account A is blank"
+  expect "{BlankInPair { first: "HQ", second: " " }}" == `the pair of "HQ" and " " has a blank name`
   expect "{NegativeMinimum { amount: -1 }}" == "the minimum transfer can't be below zero, and -1 is"
   expect "{Reason.target_below_zero}" == "the participant's target is below zero"
   expect "{Reason.blocked_above("HQ")}"

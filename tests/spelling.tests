@@ -122,8 +122,3 @@ test "of the first 256 characters, only A to Z are taken for others" {
 }
 
 fn is_blank(character: Char) -> Bool { character is ' ' | '\t' | '\r' | '\n' }
-
-test "a name that's all blanks is the same as an empty one, and no other" {
-  expect are_matched("", " \t") and are_matched("\r\n", "")
-  expect not are_matched(" ", "a") and not are_matched("a", " ")
-}
