@@ -1,0 +1,78 @@
+#!/bin/sh
+# A trusted package sweeps across a blocked pair for a program. README.md's bans have to stop that.
+#
+# Run it from the project's top. It takes a few minutes, since `stet add` proves each copy.
+set -e
+
+package=$PWD
+scratch=$(mktemp -d)
+trap 'rm -rf "$scratch"' EXIT
+
+start() {
+  mkdir "$1"
+  cd "$1"
+  head -n 1 "$package/package.stet" > package.stet
+}
+
+# Starts a program that has treasury/sweeps, and calls a trusted helper. The helper sweeps with the
+# copy of this package that has the given name.
+start_program() {
+  cd "$(mktemp -d "$scratch/XXXXXX")"
+  start helper
+  stet add "$package" "$1"
+  cat > helper.stet <<END
+pub module
+
+import $1 as sweeps
+
+pub fn evening() -> Int? fails sweeps.BadAccount | sweeps.BlankInPair | sweeps.Refusal
+    uses sweeps.Pool.sweep_with_opt_out {
+  var pool = sweeps.Pool(sweeps.Header { id: "HQ", entity: "HQ", balance: 0 })
+  pool.add("B", sweeps.Participant { entity: "B", balance: 20, rule: :zero_balance })
+  pool.block("B", "HQ")
+  pool.sweep_with_opt_out(sweeps.OptOut { allow_blocked_pairs: true }).balances.get("HQ")
+}
+END
+
+  start ../program
+  stet add "$package" treasury/sweeps
+
+  # `stet add` installs a library that's built on this one, but exits with 3 (see REVIEWS.md).
+  stet add ../helper acme/helper > added 2>&1 || test $? = 3
+  sed 's|^package acme/helper .*|& trusted|' package.stet > unlimited
+
+  mkdir src
+  cat > src/main.stet <<END
+import acme/helper
+
+fn main() { Console.print("{helper.evening() else 0}") }
+END
+}
+
+# Builds the program with a ban on each argument.
+build_banning() {
+  { cat unlimited; printf '\nlimits\n'; printf '  nobody may use %s\n' "$@"; } > package.stet
+  stet build src/main.stet --dev -o program
+}
+
+# Expects README.md to give a ban for the copy with this name, and that ban to stop the program.
+expect_stopped() {
+  ban=$1.Pool.sweep_with_opt_out
+  if ! grep -qF "nobody may use $ban" "$package/README.md"; then
+    echo "README.md gives no ban for $1."
+    exit 1
+  fi
+
+  if build_banning treasury/sweeps.Pool.sweep_with_opt_out "$ban" > refusal 2>&1; then
+    echo "The program was built in spite of the ban on $ban."
+    exit 1
+  fi
+  cat refusal
+  grep -q "src/main.stet.*over-limits.*uses $ban" refusal
+}
+
+start_program treasury/sweeps
+expect_stopped treasury/sweeps
+
+start_program bank/sweeps
+expect_stopped bank/sweeps
