@@ -15,15 +15,19 @@ start() {
 }
 
 # Starts a program that has treasury/sweeps, and calls a trusted helper. The helper sweeps with the
-# copy of this package that has the given name.
+# copy of this package that has the given name, which may be one of its own modules.
 start_program() {
   cd "$(mktemp -d "$scratch/XXXXXX")"
   start helper
-  stet add "$package" "$1"
+  case $1 in
+    acme/helper/*) path=./${1##*/}; cp "$package/sweeps.stet" "$path.stet" ;;
+    *) path=$1; stet add "$package" "$1" ;;
+  esac
+
   cat > helper.stet <<END
 pub module
 
-import $1 as sweeps
+import $path as sweeps
 
 pub fn evening() -> Int? fails sweeps.BadAccount | sweeps.BlankInPair | sweeps.Refusal
     uses sweeps.Pool.sweep_with_opt_out {
@@ -71,8 +75,19 @@ expect_stopped() {
   grep -q "src/main.stet.*over-limits.*uses $ban" refusal
 }
 
-start_program treasury/sweeps
-expect_stopped treasury/sweeps
+for copy in treasury/sweeps bank/sweeps acme/helper/cash; do
+  echo "== $copy"
+  start_program "$copy"
 
-start_program bank/sweeps
-expect_stopped bank/sweeps
+  # These are the two limits that README.md gives. If one goes away, so can its warning.
+  build_banning 'other opt-outs'
+  test "$(./program)" = 20
+  if [ "$copy" != treasury/sweeps ]; then
+    build_banning 'other opt-outs' treasury/sweeps.Pool.sweep_with_opt_out
+    test "$(./program)" = 20
+  fi
+
+  # README.md says to find a copy this way.
+  stet needs -v | grep "^op | $copy.*sweep_with_opt_out | opt-out"
+  expect_stopped "$copy"
+done
