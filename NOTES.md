@@ -10,7 +10,7 @@ None.
 4. At every level, a participant whose own sweep wasn't held back ends at exactly zero, or exactly its target.
 5. Paying the instructions leaves exactly the balances that I was shown.
 6. Every sweep that's held back is listed with a true reason, and moves nothing.
-7. The option lifts only the default that I name, and I can ban it. Once I have, no other call lifts one.
+7. The option lifts only the default that I name, and I can ban it by name, for each copy of this package that my program has. Once I have, no call of that copy lifts one, even from a package that I trust.
 8. A refusal for overdrafts names every account that would end negative, and no other.
 9. Changing only the spacing of entity names, or the case of A to Z in them, never changes the plan or the refusal.
 10. A sweep is held back as blocked only if my list pairs its account's entity, by README.md's rule for names, with its parent's, or with that of the account above it that the reason names.

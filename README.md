@@ -114,9 +114,21 @@ To ban that call from your program, put this in its package.stet:
     limits
       nobody may use treasury/sweeps.Pool.sweep_with_opt_out
 
-`nobody may use other opt-outs` bans it too, except in two cases, so prefer the ban by name:
-- Another package that you've marked `trusted` can still make the call for you.
-- It doesn't cover sweeps.stet if you keep that among your own source, as a plain module or a trusted folder. To ban it by name there, put the module's path in place of `treasury/sweeps`.
+That stops every call of this copy, even one that a `trusted` package makes for you.
+
+**The bans have two limits, which this package can't remove:**
+
+1. `nobody may use other opt-outs` stops your own calls, but not those of a package that you've marked `trusted`. The ban by name, above, stops those.
+2. A ban by name covers only the copy that it names, and a package can bring its own copy under another name. If that package is trusted, neither ban stops it. Give each copy a line of its own, as for one that's named bank/sweeps:
+
+       limits
+         nobody may use treasury/sweeps.Pool.sweep_with_opt_out
+         nobody may use bank/sweeps.Pool.sweep_with_opt_out
+         nobody may use other opt-outs
+
+`stet needs -v` has an `opt-out` row for each copy whose opt-out your program reaches, so read it whenever you add or upgrade a package. The build refuses a line for a copy that you don't have.
+
+A copy may also be a plain module or a trusted folder, among your own source or a package's. `other opt-outs` doesn't cover that, so ban it by the module's path. For cash.stet in the package acme/helper, that's `nobody may use acme/helper/cash.Pool.sweep_with_opt_out`. No ban can vouch for a copy that someone has edited.
 
 ## What's proved
 These hold for every pool, with or without the opt-out. Entities are matched just as "Naming entities" says.
@@ -155,7 +167,7 @@ The calls:
 - No method that edits a pool takes back a blocked pair or changes an account's entity or parent, and your program can't edit its fields.
 - Every call ends, and none panics.
 
-The compiler also checks that the package has no way round your ban. Only `sweep` and `sweep_with_opt_out` can work out a plan, and nothing else in the package calls either of them. That last part is checked when test/routes.sh runs.
+The compiler also checks that the package has no way round a ban that names it. Only `sweep` and `sweep_with_opt_out` can work out a plan, and nothing else in the package calls either of them. That last part is checked when test/routes.sh runs.
 
 ## Where the proofs stop
 - They're about the plan as it's returned. A `Plan` is plain data, so neither they nor the ban stop your program from editing one, or from paying a held-back instruction. Paying one from a sub-header to its child can overdraw the sub-header, since the plan didn't fund it.
@@ -171,6 +183,7 @@ Nothing above rests on a check at run time.
 - The wording of the messages.
 - That leaving out the overdrawn accounts, and those under them, gets a plan, on pools whose amounts are too small to go out of range.
 - That each ban stops an importer's own code from calling `sweep_with_opt_out`, and still lets it call `sweep` (test/ban.sh).
+- The bans' two limits, and that a ban by name stops a trusted package, whether that shares your copy or has its own as a package or a module (slow/trusted.sh, which you run by hand).
 - That a program can make every call, and ban the opt-out by name, whether it holds this as a package, a folder or a plain module (test/import.sh).
 - Size: test/large.stet fills and sweeps a pool of a million accounts and 100,000 blocked pairs, with the accounts' entities padded and in capitals, which took 0.6 s and 440 MB. test/large_nested.stet does that over ten levels, with every entity on the list, which took 1.6 s and 490 MB. test/large_minimum.stet adds a minimum, with half of the accounts under sub-headers that need their small payments, which took 1.8 s and 530 MB.
 
