@@ -221,6 +221,66 @@ test "a small payment that couldn't reach the overdrawn sub-header is still held
   expect pool.sweep().held_back["KIOSK"] == too_small(10, "KIOSK", "LOW")
 }
 
+// Nothing can fund TRUST from above, and MID would like to hold 100.
+fn trust_over_mid(trust: Int, mid: Int, c: Int, a: Int? = none) -> Pool {
+  var pool = headquarters()
+  pool.block("TRUST", "HQ")
+  open(edit pool, "TRUST", trust)
+  if a is some(balance) { open(edit pool, "A", balance, under: "TRUST") }
+  open(edit pool, "MID", mid, under: "TRUST", target: 100)
+  open(edit pool, "C", c, under: "MID")
+  pool
+}
+
+fn blocked_trust(amount: Int) -> HeldBack {
+  HeldBack { instruction: pay(amount, "TRUST", "HQ"), reason: :blocked_pair }
+}
+
+test "a small payment is held back if it would stop at an account that has no sweep either way" {
+  c = each(5, 40)
+  plan = trust_over_mid(trust: -10, mid: 60, c: c, a: 10).sweep()
+  expect plan.instructions == [pay(10, "A", "TRUST")]
+  expect plan.held_back.values() == [too_small(40, "TRUST", "MID"), too_small(c, "C", "MID")]
+  expect plan.balances.values() == [0, 0, 60, c, 1_000]
+}
+
+test "it's made if some of it goes on up" {
+  plan = trust_over_mid(trust: -10, mid: 60, c: 45, a: 10).sweep()
+  expect plan.instructions == [pay(45, "C", "MID"), pay(10, "A", "TRUST"), pay(5, "MID", "TRUST")]
+  expect plan.held_back.values() == [blocked_trust(5)]
+}
+
+test "it's made if it only lessens what the short sub-header pays down" {
+  lessened = trust_over_mid(trust: 95, mid: 0, c: 5).sweep()
+  expect lessened.instructions == [pay(5, "C", "MID"), pay(95, "TRUST", "MID")]
+
+  spared = trust_over_mid(trust: 45, mid: 50, c: 5).sweep()
+  expect spared.instructions == [pay(5, "C", "MID")]
+  expect spared.held_back.values() == [blocked_trust(45), too_small(45, "TRUST", "MID")]
+}
+
+test "those further under an account with no sweep are held back too, and those beside it aren't" {
+  var pool = trust_over_mid(trust: -10, mid: 60, c: 5, a: 10)
+  open(edit pool, "D", 5, under: "C")
+  open(edit pool, "E", 5, under: "TRUST")
+
+  plan = pool.sweep()
+  expect plan.instructions == [pay(10, "A", "TRUST"), pay(5, "E", "TRUST")]
+  expect plan.held_back.values() == [
+    blocked_trust(5),
+    too_small(40, "TRUST", "MID"),
+    too_small(5, "C", "MID"),
+    too_small(5, "D", "C"),
+  ]
+}
+
+test "a second short sub-header, under an account with no sweep, still collects its own" {
+  var pool = trust_over_mid(trust: -10, mid: 60, c: 5, a: 10)
+  open(edit pool, "LOW", -3, under: "MID", target: -1)
+  open(edit pool, "KIOSK", 3, under: "LOW")
+  expect pool.sweep().instructions == [pay(3, "KIOSK", "LOW"), pay(10, "A", "TRUST")]
+}
+
 const most = Int.max_value()
 
 test "the largest minimum lets only the largest sweep through" {
