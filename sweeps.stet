@@ -981,7 +981,7 @@ pub spec fn holds_only_small_sweeps_as_small(pool: Pool, plan: Plan) -> Bool {
 }
 
 // A sweep below the minimum is paid only while the no-negative default is in force, and then only
-// to an account that would be negative without it, or up a branch that's short.
+// to an account that would be negative without it, or up to help a sub-header that's short.
 pub spec fn pays_small_sweeps_only_against_overdrafts(
   pool: Pool,
   opt_out: OptOut,
@@ -991,12 +991,39 @@ pub spec fn pays_small_sweeps_only_against_overdrafts(
     if each.amount < pool.minimum_transfer {
       not opt_out.allow_negative
         and if goes_up(pool, each) {
-          is_in_short_branch(pool, opt_out, each.from)
+          helps_short_sub_header(pool, opt_out, each.from)
         } else {
           plan.balances.get(each.to) is some(balance) and balance < each.amount
         }
     }
   }
+}
+
+// There's a short sub-header above this account, and no idle account on the way there.
+pub spec fn helps_short_sub_header(pool: Pool, opt_out: OptOut, id: AccountId) -> Bool {
+  any short: AccountId {
+    is_above(pool, short, id)
+      and is_short_sub_header(pool, opt_out, short)
+      and every between: AccountId {
+        if is_above(pool, between, id) and level_of(pool, between) > level_of(pool, short) {
+          not is_idle(pool, opt_out, between)
+        }
+      }
+  }
+}
+
+// The account has a bar, and would end negative against the default with no small payment made.
+pub spec fn is_short_sub_header(pool: Pool, opt_out: OptOut, id: AccountId) -> Bool {
+  pool.participants.has(id)
+    and due_bar(pool, opt_out, id) is not none
+    and not opt_out.allow_negative
+    and opening_balance(pool, id) + from_children_if(pool, opt_out, false, id) < 0
+}
+
+// The account has no sweep paid in either direction, whether all the small payments under it are
+// made or none.
+pub spec fn is_idle(pool: Pool, opt_out: OptOut, id: AccountId) -> Bool {
+  payment_if(pool, opt_out, true, id) == 0 and payment_if(pool, opt_out, false, id) == 0
 }
 
 pub spec fn leaves_no_participant_negative(pool: Pool, plan: Plan) -> Bool {
@@ -1094,6 +1121,19 @@ pub spec fn due_from_if(
   from_its_children = due_from_if(pool, opt_out, collects_all, child, pool.participants.keys())
   excess = opening_balance(pool, child) + from_its_children - target_of(pool, child)
   from_others + if is_skipped(pool, opt_out, collects_all, child, excess) { 0 } else { excess }
+}
+
+// What `due_excess` and `due_payment` would be, in the same two cases.
+pub spec fn excess_if(pool: Pool, opt_out: OptOut, collects_all: Bool, id: AccountId) -> Int {
+  opening_balance(pool, id)
+    + from_children_if(pool, opt_out, collects_all, id)
+    - target_of(pool, id)
+}
+
+pub spec fn payment_if(pool: Pool, opt_out: OptOut, collects_all: Bool, id: AccountId) -> Int {
+  excess = excess_if(pool, opt_out, collects_all, id)
+  is_free = pool.participants.has(id) and due_bar(pool, opt_out, id) is none
+  if is_free and not is_skipped(pool, opt_out, collects_all, id, excess) { excess } else { 0 }
 }
 
 // Why a participant's sweep should be held back, if it has one.
@@ -1304,25 +1344,13 @@ spec fn paid_to(pool: Pool, opt_out: OptOut, id: AccountId, ids: [AccountId]) ->
   ids.sum(child => if parent_in(pool, child) == id { due_payment(pool, opt_out, child) } else { 0 })
 }
 
-// These are like `are_due_excesses`, `due_excess`, `due_payment` and `paid_to`, for one pass of the
-// planner, which treats every branch alike.
+// These are like `are_due_excesses` and `paid_to`, for one pass of the planner, which treats every
+// branch alike.
 spec fn are_excesses_if(pool: Pool, opt_out: OptOut, collects_all: Bool, excesses: [i128]) -> Bool {
   excesses.size == pool.participants.size + 1 and every at, excess in excesses {
     excess == excess_if(pool, opt_out, collects_all, account_at(pool, at))
       and magnitude(excess) <= excess_limit()
   }
-}
-
-spec fn excess_if(pool: Pool, opt_out: OptOut, collects_all: Bool, id: AccountId) -> Int {
-  opening_balance(pool, id)
-    + from_children_if(pool, opt_out, collects_all, id)
-    - target_of(pool, id)
-}
-
-spec fn payment_if(pool: Pool, opt_out: OptOut, collects_all: Bool, id: AccountId) -> Int {
-  excess = excess_if(pool, opt_out, collects_all, id)
-  is_free = pool.participants.has(id) and due_bar(pool, opt_out, id) is none
-  if is_free and not is_skipped(pool, opt_out, collects_all, id, excess) { excess } else { 0 }
 }
 
 spec fn paid_to_if(

@@ -116,15 +116,31 @@ fn reason_to_hold(evening: Evening, opt_out: OptOut, position: Int) -> Reason? {
   none
 }
 
-// If there are overdrafts, it starts again and collects the small payments that lead up to them.
+// It tries making no small payments, and then all those that lead up to an overdraft. The second
+// try decides a refusal. Otherwise it leaves out those under an account that swept in neither.
 fn model(evening: Evening, opt_out: OptOut) -> Outcome {
-  first_try = settle(evening, opt_out, short: [])
-  :refused(:overdrawn(short)) = first_try else return first_try
-  settle(evening, opt_out, short)
+  with_none = settle(evening, opt_out, short: [], idle: [])
+  short = overdrafts(with_none, opt_out)
+  with_all = settle(evening, opt_out, short, idle: [])
+  overdrawn = overdrafts(with_all, opt_out)
+  if not overdrawn.is_empty() { return :refused(:overdrawn(overdrawn)) }
+
+  paid = with_none.instructions + with_all.instructions
+  idle = List.filled_by(evening.accounts.size, position => position).filter(position => {
+    ends = [id_at(position), ids_above(evening, position)[0]]
+    not paid.any(each => ends.has(each.from) and ends.has(each.to))
+  })
+
+  :plan(settle(evening, opt_out, short, idle))
+}
+
+fn overdrafts(plan: Plan, opt_out: OptOut) -> List<AccountId> {
+  if opt_out.allow_negative { return [] }
+  plan.balances.keys().filter(id => id != "HQ" and plan.balances[id] < 0)
 }
 
 // It pays each sweep as it finds it, a level at a time from the deepest, and orders them afterward.
-fn settle(evening: Evening, opt_out: OptOut, short: [AccountId]) -> Outcome {
+fn settle(evening: Evening, opt_out: OptOut, short: [AccountId], idle: [Int]) -> Plan {
   var plan = Plan { instructions: [], balances: Map(), held_back: Map() }
   plan.balances["HQ"] = evening.header_balance
   for position, account in evening.accounts { plan.balances[id_at(position)] = account.balance }
@@ -148,8 +164,10 @@ fn settle(evening: Evening, opt_out: OptOut, short: [AccountId]) -> Outcome {
         continue
       }
 
-      stop = line_above(evening, position)
-        .first_where(other => reason_to_hold(evening, opt_out, other) is not none)
+      // A payment gets no further than the nearest account that doesn't sweep.
+      stop = line_above(evening, position).first_where(
+        other => idle.has(other) or reason_to_hold(evening, opt_out, other) is not none
+      )
       is_needed = (plan.balances[id] < 0 and not opt_out.allow_negative)
         or (excess > 0 and stop is some(other) and short.has(id_at(other)))
       if instruction.amount < evening.minimum and not is_needed {
@@ -168,12 +186,7 @@ fn settle(evening: Evening, opt_out: OptOut, short: [AccountId]) -> Outcome {
   }
 
   plan.instructions += fundings.sorted_by(funding => funding.0).map(funding => funding.1)
-  overdrawn = plan.balances.keys().filter(id => id != "HQ" and plan.balances[id] < 0)
-  if overdrawn.is_empty() or opt_out.allow_negative {
-    :plan(plan)
-  } else {
-    :refused(:overdrawn(overdrawn))
-  }
+  plan
 }
 
 fn expect_agreement(evening: Evening, opt_out: OptOut) {
@@ -237,6 +250,24 @@ test "every small branch under a barred sub-header agrees with the model" {
   ]
   evening = Evening { header_name: name, header_balance: 0, accounts, blocked: [], minimum: 3 }
   expect_agreement(evening, OptOut { allow_negative: true })
+}
+
+// No account under this sub-header is barred, and it's tried with each balance in turn.
+test "any deep branch under a barred sub-header agrees with the model" (
+  branch: [(Small, Small, Gap); 6],
+  minimum: Minimum,
+) {
+  name = Name { company: :east }
+  below = List.filled_by(branch.size, at => {
+    (balance, target, gap) = branch[at]
+    Account { name, balance, target: target.abs(), parent_gap: min(gap, at + 1) }
+  })
+
+  for balance in -3..=3 {
+    accounts = [Account { name, balance, target: -1 }] + below
+    evening = Evening { header_name: name, header_balance: 0, accounts, blocked: [], minimum }
+    expect_agreement(evening, OptOut {})
+  }
 }
 
 test "every kind of lone participant agrees with the model" {
