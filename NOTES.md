@@ -1,7 +1,7 @@
 # Notes
 
 ## Open questions
-None.
+1. **May holding back a small payment that doesn't help a short sub-header change whether the pool fits in 64 bits?** The ticket says that no refusal changes, but also that such a payment is never made (rule 18). They clash only where a sub-header's balance or sweep is near 9 × 10¹⁸, and that payment decides whether it fits. For now rule 18 wins, and the range is judged on the plan that's left. The other way is to make the payment there.
 
 ## Rules that must always hold
 1. No money appears or vanishes: the total after the sweeps is the total before, to the cent.
@@ -21,6 +21,7 @@ None.
 15. With a minimum of 0 or 1, every pool gets the plan or refusal that the other rules alone give it.
 16. The minimum never has an account refused as overdrawn that wouldn't be without it.
 17. No pool ever holds an account or a pair with a blank name for an entity. A call that's refused for one changes nothing.
+18. No small payment is made for a short sub-header by way of an account that has no sweep paid, with those payments or without them.
 
 ## Other rules
 - The header isn't a participant. It carries the group's net debt, with no limit of its own.

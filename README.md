@@ -87,9 +87,11 @@ A sweep of 49 is then held back whole, and one of 50 is paid. No amount is round
 
 The minimum is only there to save fees, so it never gets a pool refused as `:overdrawn`. **Unless you set `allow_negative`, two kinds of sweep are paid in full though they're below it:**
 - One whose account would end negative without it. An account at -10 with a target of 20 gets its 30.
-- The payments on their way up to a sub-header that's blocked or has a target below zero, if it would end negative with them held back. All of those are paid, even if fewer would do.
+- The payments to a parent that help a *short* sub-header, which is one that's blocked or has a target below zero, and would end negative with them held back. All of those are paid, even if fewer would do.
 
-With `allow_negative`, these are held back too, and the account ends negative.
+A payment helps unless there's an *idle* account on its way up to that sub-header. An account is idle if it has no sweep paid in either direction, whether all the small payments under it are made or none. So a payment that only lessens what the sub-header pays down is made. But if MID has 60 and a target of 100, its child's 5 is held back, since MID's own sweep is too small to be paid either way.
+
+With `allow_negative`, both kinds are held back too, and the account ends negative.
 
 ## Naming entities
 Two names are the same entity if they're equal once every space, tab, carriage return and line feed is left out, and the letters A to Z are read as a to z. So a pair that names "Acme Trust" also blocks "ACME TRUST " and "AcmeTrust". That goes for the header's entity, each participant's and both names of a pair, whether you block it before or after you add the account.
@@ -151,7 +153,7 @@ Blocked pairs:
 
 The minimum:
 - A sweep is held back as `:below_minimum` only if its amount is below your minimum.
-- A sweep below the minimum is paid only in the two cases that "The minimum transfer" gives. For the second, what's proved is that it's a payment to a parent, somewhere under such a sub-header. It may not reach that sub-header or help it (REVIEWS.md has an example).
+- A sweep below the minimum is paid only in the two cases that "The minimum transfer" gives. So a small payment to a parent is made only under a short sub-header, with no idle account on the way there.
 - A minimum of 0 or 1 gives the same plan or refusal as having no minimum.
 - Whatever the minimum, an account that's refused as `:overdrawn` would end negative with no minimum too.
 

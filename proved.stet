@@ -7,7 +7,7 @@
 import ./sweeps { AccountId, Instruction, OptOut, Plan, Pool, Refusal }
 import ./sweeps { can_be_swept, explains_refusal, follows_the_rules, is_listed, is_same_entity }
 import ./sweeps { are_blocked, blocker_above, due_balance, due_excess, due_from_if, due_payment }
-import ./sweeps { due_bar, due_reason, from_children_if, is_in_short_branch, would_end_negative }
+import ./sweeps { due_bar, due_reason, from_children_if, is_collecting, would_end_negative }
 import ./sweeps { are_due_instructions, are_in_paying_order, goes_before, is_due_instruction }
 import ./sweeps { level_of, opening_balance, parent_in, position_in, swept_by, target_of }
 
@@ -121,9 +121,9 @@ proof fn same_dues(pool: Pool, other: Pool, opt_out: OptOut) {
   }
 
   prove every id: AccountId {
-    is_in_short_branch(pool, opt_out, id) == is_in_short_branch(other, opt_out, id)
+    is_collecting(pool, opt_out, id) == is_collecting(other, opt_out, id)
   } by {
-    same_shortness(pool, other, opt_out, id)
+    same_collecting(pool, other, opt_out, id)
   }
 
   prove every id: AccountId {
@@ -131,19 +131,19 @@ proof fn same_dues(pool: Pool, other: Pool, opt_out: OptOut) {
   }
 }
 
-proof fn same_shortness(pool: Pool, other: Pool, opt_out: OptOut, id: AccountId) {
+proof fn same_collecting(pool: Pool, other: Pool, opt_out: OptOut, id: AccountId) {
   require have_same_accounts(pool, other)
-  require every each: AccountId {
+  require every each: AccountId, collects_all: Bool {
     due_bar(pool, opt_out, each) == due_bar(other, opt_out, each)
-      and from_children_if(pool, opt_out, false, each)
-        == from_children_if(other, opt_out, false, each)
+      and from_children_if(pool, opt_out, collects_all, each)
+        == from_children_if(other, opt_out, collects_all, each)
   }
 
   decreases level_of(pool, id)
 
-  claim is_in_short_branch(pool, opt_out, id) == is_in_short_branch(other, opt_out, id)
+  claim is_collecting(pool, opt_out, id) == is_collecting(other, opt_out, id)
 
-  if pool.participants.has(id) { same_shortness(pool, other, opt_out, parent_in(pool, id)) }
+  if pool.participants.has(id) { same_collecting(pool, other, opt_out, parent_in(pool, id)) }
 }
 
 proof fn same_blocker(pool: Pool, other: Pool, id: AccountId, start: AccountId) {
@@ -264,13 +264,7 @@ pub proof fn minimum_of_0_or_1_changes_nothing(pool: Pool, opt_out: OptOut, id: 
   claim due_payment(pool, opt_out, id) == plain_payment(pool, opt_out, id)
   claim due_balance(pool, opt_out, id) == plain_balance(pool, opt_out, id)
 
-  nothing_is_skipped(
-    pool,
-    opt_out,
-    is_in_short_branch(pool, opt_out, id),
-    id,
-    pool.participants.keys(),
-  )
+  nothing_is_skipped(pool, opt_out, is_collecting(pool, opt_out, id), id, pool.participants.keys())
 }
 
 proof fn nothing_is_skipped(

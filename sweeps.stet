@@ -332,18 +332,39 @@ fn Pool.worksheet(self, opt_out: OptOut) -> Worksheet {
   bars = @bars(links, opt_out)
   var excesses = @excesses(links, bars, opt_out, collects_all: false)
 
-  // A branch that's short of cash is worked out again, with its small payments collected.
-  are_short = @short_branches(links, bars, excesses, opt_out)
-  if are_short.has(true) {
+  // A sub-header that's short is worked out again, with the small payments that help it.
+  var are_collecting = @short_sub_headers(bars, excesses, opt_out)
+  if are_collecting.has(true) {
     collected = @excesses(links, bars, opt_out, collects_all: true)
-    for at, is_short in are_short {
+
+    // Parents come first, so each account knows whether its parent collects.
+    for at, link in links {
+      invariant are_collecting.size == links.size and excesses.size == links.size + 1
+      invariant every i in 0..at {
+        are_collecting[i] == is_collecting(self, opt_out, account_at(self, i))
+      }
+
+      invariant every i in at..links.size {
+        are_collecting[i] == is_short_sub_header(self, opt_out, account_at(self, i))
+      }
+
       invariant every i, excess in excesses {
-        excess == excess_if(self, opt_out, i < at and are_short[i], account_at(self, i))
+        excess == excess_if(self, opt_out, i < at and are_collecting[i], account_at(self, i))
           and magnitude(excess) <= excess_limit()
       }
 
-      if is_short { excesses[at] = collected[at] }
+      // An account that has no sweep paid either way would only keep what it collected.
+      if bars[at] is none and link.parent < links.size and are_collecting[link.parent] {
+        are_collecting[at] = @is_paid(at, collected[at], opt_out, collects_all: true)
+          or @is_paid(at, excesses[at], opt_out, collects_all: false)
+      }
+
+      if are_collecting[at] { excesses[at] = collected[at] }
     }
+  }
+
+  prove every i in 0..links.size {
+    are_collecting[i] == is_collecting(self, opt_out, account_at(self, i))
   }
 
   prove are_due_excesses(self, opt_out, excesses)
@@ -356,7 +377,7 @@ fn Pool.worksheet(self, opt_out: OptOut) -> Worksheet {
       reasons[i] == due_bar(self, opt_out, account_at(self, i))
     }
 
-    if reasons[at] is none and @is_too_small(at, excesses[at], opt_out, are_short[at]) {
+    if reasons[at] is none and @is_too_small(at, excesses[at], opt_out, are_collecting[at]) {
       reasons[at] = :below_minimum
     }
   }
@@ -525,6 +546,13 @@ fn Pool.excesses(
   excesses
 }
 
+// Whether a participant that has no bar gets an instruction for this excess.
+fn Pool.is_paid(self, at: Int, excess: i128, opt_out: OptOut, collects_all: Bool) -> Bool {
+  proved require 0 <= at < @participants.size, magnitude(excess) <= excess_limit()
+
+  excess != 0 and not @is_too_small(at, excess, opt_out, collects_all)
+}
+
 // Whether the minimum holds back a participant's sweep of this excess. It's only there to save
 // fees, so it gives way where the account would end negative against the default. With
 // `collects_all`, it gives way for every payment to a parent too.
@@ -544,37 +572,19 @@ fn Pool.is_left_overdrawn(self, at: Int, excess: i128, opt_out: OptOut) -> Bool 
   not opt_out.allow_negative and @participants.value_at(at).rule.target() + excess < 0
 }
 
-// Whether each participant is in a branch that's short of cash. A branch is an account with a bar,
-// and all those whose sweeps lead up to it. Nothing can fund it from above, so it's short if these
-// excesses leave that account overdrawn.
-fn Pool.short_branches(
-  self,
-  links: [Link],
-  bars: [Reason?],
-  excesses: [i128],
-  opt_out: OptOut,
-) -> List<Bool> {
-  proved require are_links(self, links), are_due_bars(self, opt_out, bars)
-  proved require are_excesses_if(self, opt_out, false, excesses)
-  claim result.size == links.size
+// Whether each participant is short of cash. Nothing can fund one with a bar from above, so it's
+// short if these excesses leave it overdrawn.
+fn Pool.short_sub_headers(self, bars: [Reason?], excesses: [i128], opt_out: OptOut) -> List<Bool> {
+  proved require are_due_bars(self, opt_out, bars), are_excesses_if(self, opt_out, false, excesses)
+  claim result.size == bars.size
   claim every at, is_short in result {
-    is_short == is_in_short_branch(self, opt_out, account_at(self, at))
+    is_short == is_short_sub_header(self, opt_out, account_at(self, at))
   }
 
-  var are_short = List<Bool>()
-  for at, link in links {
-    invariant are_short.size == at
-
-    is_short = if bars[at] is none {
-      link.parent < links.size and are_short[link.parent]
-    } else {
-      @is_left_overdrawn(at, excesses[at], opt_out)
-    }
-
-    are_short.push(is_short)
-  }
-
-  are_short
+  List.filled_by(
+    bars.size,
+    at => bars[at] is not none and @is_left_overdrawn(at, excesses[at], opt_out),
+  )
 }
 
 fn Pool.overdrawn_accounts(self, sheet: Worksheet) -> List<AccountId> {
@@ -1089,7 +1099,7 @@ pub spec fn due_from_children(pool: Pool, opt_out: OptOut, id: AccountId) -> Int
 
 // The same, from just those of its children that are among `ids`.
 pub spec fn due_from(pool: Pool, opt_out: OptOut, id: AccountId, ids: [AccountId]) -> Int {
-  due_from_if(pool, opt_out, is_in_short_branch(pool, opt_out, id), id, ids)
+  due_from_if(pool, opt_out, is_collecting(pool, opt_out, id), id, ids)
 }
 
 // What those two would be if the small payments under the account were all collected, or weren't.
@@ -1141,8 +1151,8 @@ pub spec fn due_reason(pool: Pool, opt_out: OptOut, id: AccountId) -> Reason? {
   opaque
 
   if due_bar(pool, opt_out, id) is some(reason) { return reason }
-  is_short = is_in_short_branch(pool, opt_out, id)
-  if is_skipped(pool, opt_out, is_short, id, due_excess(pool, opt_out, id)) {
+  collects_all = is_collecting(pool, opt_out, id)
+  if is_skipped(pool, opt_out, collects_all, id, due_excess(pool, opt_out, id)) {
     return :below_minimum
   }
 
@@ -1163,19 +1173,17 @@ pub spec fn is_skipped(
   opt_out.allow_negative or target_of(pool, id) + excess >= 0
 }
 
-// The nearest account with a bar, at or above this one, would end negative against the default
-// unless the small payments under it were collected.
-pub spec fn is_in_short_branch(pool: Pool, opt_out: OptOut, id: AccountId) -> Bool {
+// The small payments to this account are made. It's a short sub-header, or it isn't idle and its
+// parent collects.
+pub spec fn is_collecting(pool: Pool, opt_out: OptOut, id: AccountId) -> Bool {
   decreases level_of(pool, id)
-  claim if result { not opt_out.allow_negative }
-
-  if not pool.participants.has(id) { return false }
-  if due_bar(pool, opt_out, id) is none {
-    return is_in_short_branch(pool, opt_out, parent_in(pool, id))
+  claim if result {
+    any short in pool.participants.keys() { is_short_sub_header(pool, opt_out, short) }
   }
 
-  not opt_out.allow_negative
-    and opening_balance(pool, id) + from_children_if(pool, opt_out, false, id) < 0
+  if not pool.participants.has(id) { return false }
+  is_short_sub_header(pool, opt_out, id)
+    or (not is_idle(pool, opt_out, id) and is_collecting(pool, opt_out, parent_in(pool, id)))
 }
 
 // Why a participant's sweep should be held back, whatever its amount.
@@ -1394,15 +1402,16 @@ proof fn from_children_if_is_a_sum(pool: Pool, opt_out: OptOut, collects_all: Bo
 proof fn from_children_is_a_sum(pool: Pool, opt_out: OptOut, id: AccountId) {
   claim due_from_children(pool, opt_out, id) == paid_to(pool, opt_out, id, pool.participants.keys())
 
-  // A child that sweeps is in the same branch as its parent.
-  is_short = is_in_short_branch(pool, opt_out, id)
+  // A child collects just as its parent does, unless it's idle, and then it pays nothing either
+  // way.
+  collects_all = is_collecting(pool, opt_out, id)
   prove every child in pool.participants.keys() {
     if parent_in(pool, child) == id {
-      due_payment(pool, opt_out, child) == payment_if(pool, opt_out, is_short, child)
+      due_payment(pool, opt_out, child) == payment_if(pool, opt_out, collects_all, child)
     }
   }
 
-  from_children_if_is_a_sum(pool, opt_out, is_short, id)
+  from_children_if_is_a_sum(pool, opt_out, collects_all, id)
 }
 
 proof fn children_come_later(pool: Pool, opt_out: OptOut, collects_all: Bool, at: Int) {
@@ -1571,7 +1580,28 @@ proof fn due_plan_follows_the_rules(pool: Pool, opt_out: OptOut, plan: Plan) {
   prove instructions_leave_balances(pool, plan)
   prove each_instruction_joins_a_parent(pool, plan)
   prove explains_held_sweeps(pool, opt_out, plan)
+  prove every id: AccountId {
+    if pool.participants.has(id) and is_collecting(pool, opt_out, parent_in(pool, id)) {
+      helps_short_sub_header(pool, opt_out, id)
+    }
+  } by {
+    collected_payment_helps(pool, opt_out, id)
+  }
+
   prove pays_small_sweeps_only_against_overdrafts(pool, opt_out, plan)
+}
+
+proof fn collected_payment_helps(pool: Pool, opt_out: OptOut, id: AccountId) {
+  decreases level_of(pool, id)
+
+  spec parent = parent_in(pool, id)
+  claim helps_short_sub_header(pool, opt_out, id)
+    == (pool.participants.has(id) and is_collecting(pool, opt_out, parent))
+
+  if pool.participants.has(id) {
+    collected_payment_helps(pool, opt_out, parent)
+    blocker_is_nearest(pool, id, parent)
+  }
 }
 
 proof fn inflow_is_due(pool: Pool, opt_out: OptOut, instructions: [Instruction], id: AccountId) {

@@ -300,3 +300,10 @@ test "what a small sweep leaves in a sub-header has to fit in 64 bits" {
   open(edit pool, "A", 50, under: "DE")
   expect pool.sweep() fails :header_out_of_range
 }
+
+test "a small payment that doesn't help a short sub-header isn't made to keep within 64 bits" {
+  var pool = trust_over_mid(trust: -10, mid: 60, c: 0, a: 10)
+  open(edit pool, "DE", most - 49, under: "MID", target: most)
+  open(edit pool, "B", 50, under: "DE")
+  expect pool.sweep() fails :header_out_of_range
+}
