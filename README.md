@@ -154,6 +154,7 @@ Blocked pairs:
 The minimum:
 - A sweep is held back as `:below_minimum` only if its amount is below your minimum.
 - A sweep below the minimum is paid only in the two cases that "The minimum transfer" gives. So a small payment to a parent is made only under a short sub-header, with no idle account on the way there.
+- No payment that helps a short sub-header is held back as `:below_minimum`. Holding back the others overdraws no one: just those accounts are refused as `:overdrawn` that would be if every small payment to a parent were made.
 - A minimum of 0 or 1 gives the same plan or refusal as having no minimum.
 - Whatever the minimum, an account that's refused as `:overdrawn` would end negative with no minimum too.
 

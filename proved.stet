@@ -9,6 +9,7 @@ import ./sweeps { can_be_swept, explains_refusal, follows_the_rules, is_listed, 
 import ./sweeps { are_blocked, blocker_above, due_balance, due_excess, due_from_if, due_payment }
 import ./sweeps { due_bar, due_reason, from_children_if, is_collecting, would_end_negative }
 import ./sweeps { are_due_instructions, are_in_paying_order, goes_before, is_due_instruction }
+import ./sweeps { small_payments_take_nothing_away }
 import ./sweeps { level_of, opening_balance, parent_in, position_in, swept_by, target_of }
 
 // The two pools differ at most in how they spell their entities.
@@ -302,6 +303,18 @@ pub proof fn minimum_overdraws_no_account(pool: Pool, opt_out: OptOut, refusal: 
   } by {
     collecting_brings_no_less(pool, opt_out, id, pool.participants.keys())
   }
+}
+
+// Holding back the small payments under an idle account changes nothing for a sub-header with a
+// bar. Just those accounts are overdrawn that would be with every small payment made.
+pub proof fn idle_accounts_change_no_overdraft(pool: Pool, opt_out: OptOut, id: AccountId) {
+  require not opt_out.allow_negative, pool.participants.has(id)
+
+  claim would_end_negative(pool, opt_out, id)
+    == (due_bar(pool, opt_out, id) is not none
+      and opening_balance(pool, id) + from_children_if(pool, opt_out, true, id) < 0)
+
+  small_payments_take_nothing_away(pool, opt_out, id, pool.participants.keys())
 }
 
 proof fn collecting_brings_no_less(pool: Pool, opt_out: OptOut, id: AccountId, ids: [AccountId]) {

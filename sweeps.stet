@@ -812,6 +812,7 @@ pub spec fn follows_the_rules(pool: Pool, opt_out: OptOut, plan: Plan) -> Bool {
     and explains_held_sweeps(pool, opt_out, plan)
     and holds_only_small_sweeps_as_small(pool, plan)
     and pays_small_sweeps_only_against_overdrafts(pool, opt_out, plan)
+    and holds_no_small_payment_that_helps(pool, opt_out, plan)
 }
 
 // The plan is the one that the rules call for. The other claims about it follow from this.
@@ -1009,8 +1010,18 @@ pub spec fn pays_small_sweeps_only_against_overdrafts(
   }
 }
 
+pub spec fn holds_no_small_payment_that_helps(pool: Pool, opt_out: OptOut, plan: Plan) -> Bool {
+  every id, held in plan.held_back {
+    if held.reason == :below_minimum and held.instruction.from == id {
+      not helps_short_sub_header(pool, opt_out, id)
+    }
+  }
+}
+
 // There's a short sub-header above this account, and no idle account on the way there.
 pub spec fn helps_short_sub_header(pool: Pool, opt_out: OptOut, id: AccountId) -> Bool {
+  opaque
+
   any short: AccountId {
     is_above(pool, short, id)
       and is_short_sub_header(pool, opt_out, short)
@@ -1580,15 +1591,51 @@ proof fn due_plan_follows_the_rules(pool: Pool, opt_out: OptOut, plan: Plan) {
   prove instructions_leave_balances(pool, plan)
   prove each_instruction_joins_a_parent(pool, plan)
   prove explains_held_sweeps(pool, opt_out, plan)
-  prove every id: AccountId {
-    if pool.participants.has(id) and is_collecting(pool, opt_out, parent_in(pool, id)) {
-      helps_short_sub_header(pool, opt_out, id)
+
+  due_plan_makes_just_the_small_payments_that_help(pool, opt_out, plan)
+}
+
+proof fn due_plan_makes_just_the_small_payments_that_help(pool: Pool, opt_out: OptOut, plan: Plan) {
+  require is_due_plan(pool, opt_out, plan)
+
+  claim pays_small_sweeps_only_against_overdrafts(pool, opt_out, plan)
+  claim holds_no_small_payment_that_helps(pool, opt_out, plan)
+
+  prove every each in plan.instructions {
+    if each.amount < pool.minimum_transfer and goes_up(pool, each) {
+      not opt_out.allow_negative and helps_short_sub_header(pool, opt_out, each.from)
+    }
+  } by {
+    collected_payment_helps(pool, opt_out, each.from)
+  }
+
+  // An account that has something to pay with no small payment made isn't idle.
+  prove every id, held in plan.held_back {
+    if held.reason == :below_minimum and held.instruction.from == id {
+      not helps_short_sub_header(pool, opt_out, id)
     }
   } by {
     collected_payment_helps(pool, opt_out, id)
+    small_payments_take_nothing_away(pool, opt_out, id, pool.participants.keys())
   }
+}
 
-  prove pays_small_sweeps_only_against_overdrafts(pool, opt_out, plan)
+pub proof fn small_payments_take_nothing_away(
+  pool: Pool,
+  opt_out: OptOut,
+  id: AccountId,
+  ids: [AccountId],
+) {
+  decreases (10 - level_of(pool, id), ids.size)
+
+  claim due_from_if(pool, opt_out, true, id, ids) >= due_from_if(pool, opt_out, false, id, ids)
+
+  if ids.last() is some(child) {
+    small_payments_take_nothing_away(pool, opt_out, id, ids[..ids.size - 1])
+    if pool.participants.has(child) and parent_in(pool, child) == id {
+      small_payments_take_nothing_away(pool, opt_out, child, pool.participants.keys())
+    }
+  }
 }
 
 proof fn collected_payment_helps(pool: Pool, opt_out: OptOut, id: AccountId) {
