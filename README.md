@@ -188,6 +188,7 @@ Nothing above rests on a check at run time.
 - That each ban stops an importer's own code from calling `sweep_with_opt_out`, and still lets it call `sweep` (test/ban.sh).
 - The bans' two limits, and that a ban by name stops a trusted package, whether that shares your copy or has its own as a package or a module (slow/trusted.sh, which you run by hand).
 - That a program can make every call, and ban the opt-out by name, whether it holds this as a package, a folder or a plain module (test/import.sh).
+- That a program that says `must terminate` is released, whichever calls it makes (test/terminate.sh).
 - Size: test/large.stet fills and sweeps a pool of a million accounts and 100,000 blocked pairs, with the accounts' entities padded and in capitals, which took 0.6 s and 440 MB. test/large_nested.stet does that over ten levels, with every entity on the list, which took 1.6 s and 490 MB. test/large_minimum.stet adds a minimum, with half of the accounts under sub-headers that need their small payments, which took 1.8 s and 530 MB.
 
 tests/model.tests also compares whole plans with a plain model, on generated pools, levels, minimums and spellings.

@@ -477,11 +477,12 @@ fn Pool.nearest_block(self, at: Int, links: [Link], numbers: [Int?], blocklist: 
 
   if numbers[at] is none { return none }
 
+  // An importer's release can see that a counted loop ends, without this package's claims.
   var above = at
-  while above < links.size {
+  for step in 0..links[at].level {
     invariant 0 <= above <= links.size
+    invariant level_of(self, account_at(self, above)) == links[at].level - step
     invariant blocker_above(self, id, id) == blocker_above(self, id, account_at(self, above))
-    decreases level_of(self, account_at(self, above))
 
     above = links[above].parent
     if blocklist.has(numbers[at], numbers[above]) { return above }
