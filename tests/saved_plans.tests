@@ -1,0 +1,30 @@
+// Plans that an importer writes as JSON, and reads back.
+import json { Json }
+import sweeps { Header, Instruction, Participant, Plan, Pool }
+
+data Waiting is Json { approver: Text, plan: Plan }
+
+const large = 9_000_000_000_000_000_001
+
+fn plan_with_every_reason() -> Plan {
+  var pool = Pool(Header { id: "HQ", entity: "HQ", balance: 1_000 })
+  pool.set_minimum_transfer(50)
+  pool.block("T", "HQ")
+  pool.add("DE", Participant { entity: "DE", balance: large, rule: :zero_balance })
+  pool.add("A", Participant { entity: "T", balance: 70, rule: :zero_balance }, parent: "DE")
+  pool.add("B", Participant { entity: "T", balance: 80, rule: :zero_balance })
+  pool.add("C", Participant { entity: "C", balance: 0, rule: :threshold(-5) })
+  pool.add("D\"\n", Participant { entity: "D", balance: 10, rule: :zero_balance })
+  pool.sweep()
+}
+
+test "a record that holds a plan reads back equal" {
+  plan = plan_with_every_reason()
+  expect plan.instructions == [Instruction { from: "DE", to: "HQ", amount: large }]
+  expect plan.held_back.keys() == ["A", "B", "C", "D\"\n"]
+  expect plan.held_back.values().map(held => held.reason)
+    == [:blocked_above("HQ"), :blocked_pair, :target_below_zero, :below_minimum]
+
+  waiting = Waiting { approver: "Kim", plan }
+  expect json.decode<Waiting>(json.encode(waiting)) == waiting
+}
