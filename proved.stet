@@ -1,9 +1,10 @@
-// Proves that respelling a pool's entities changes neither its plan nor its refusal, and then what
-// a minimum transfer can't change.
+// Proves that respelling a pool's entities changes neither its plan nor its refusal, then what a
+// minimum transfer can't change, and last that a plan reads back from JSON.
 //
 // Every sweep is proved to meet `can_be_swept`, `explains_refusal` and `follows_the_rules`. These
 // lemmas show that those leave just one answer, and the same one for each spelling.
 
+import json
 import ./sweeps { AccountId, Instruction, OptOut, Plan, Pool, Refusal }
 import ./sweeps { can_be_swept, explains_refusal, follows_the_rules, is_listed, is_same_entity }
 import ./sweeps { are_blocked, blocker_above, due_balance, due_excess, due_from_if, due_payment }
@@ -328,4 +329,9 @@ proof fn collecting_brings_no_less(pool: Pool, opt_out: OptOut, id: AccountId, i
       collecting_brings_no_less(pool, opt_out, child, pool.participants.keys())
     }
   }
+}
+
+// This is `identical`, since `==` would let the balances and held-back sweeps change their order.
+pub proof fn plan_reads_back_from_json(plan: Plan) {
+  claim json.try_decode<Plan>(json.encode(plan)) is some(read_back) and identical(read_back, plan)
 }

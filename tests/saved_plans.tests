@@ -28,3 +28,10 @@ test "a record that holds a plan reads back equal" {
   waiting = Waiting { approver: "Kim", plan }
   expect json.decode<Waiting>(json.encode(waiting)) == waiting
 }
+
+test "any plan reads back equal, and in the same order" (waiting: Waiting) {
+  read_back = json.decode<Waiting>(json.encode(waiting))
+  expect read_back == waiting
+  expect read_back.plan.balances.keys() == waiting.plan.balances.keys()
+  expect read_back.plan.held_back.keys() == waiting.plan.held_back.keys()
+}
