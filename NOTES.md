@@ -22,6 +22,7 @@
 16. The minimum never has an account refused as overdrawn that wouldn't be without it.
 17. No pool ever holds an account or a pair with a blank name for an entity. A call that's refused for one changes nothing.
 18. No small payment is made for a short sub-header by way of an account that has no sweep paid, with those payments or without them.
+19. A plan that I write as JSON reads back equal, with its instructions in the same order.
 
 ## Other rules
 - The header isn't a participant. It carries the group's net debt, with no limit of its own.

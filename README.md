@@ -93,6 +93,31 @@ A payment helps unless there's an *idle* account on its way up to that sub-heade
 
 With `allow_negative`, both kinds are held back too, and the account ends negative.
 
+## Saving a plan
+A `Plan` can be written as JSON, by itself or in a record of your own, and it reads back equal.
+
+```stet
+import json { Json }
+import treasury/sweeps { Plan }
+
+data Waiting is Json { approver: Text, plan: Plan }
+```
+
+`json.encode(waiting)` writes one, and `json.decode<Waiting>(saved)` reads it. A plan has this form, without the spacing:
+
+```json
+{
+  "instructions": [{"from": "DE", "to": "HQ", "amount": 500}],
+  "balances": {"DE": 0, "A": 70, "B": 80, "HQ": 1500},
+  "held_back": {
+    "A": {"instruction": {"from": "A", "to": "DE", "amount": 70}, "reason": {"blocked_above": "HQ"}},
+    "B": {"instruction": {"from": "B", "to": "HQ", "amount": 80}, "reason": "blocked_pair"}
+  }
+}
+```
+
+The other two reasons are `"target_below_zero"` and `"below_minimum"`. Amounts are exact JSON numbers. Stet reads them all exactly, but JavaScript's `JSON.parse` and some other readers round those past 2⁵³.
+
 ## Naming entities
 Two names are the same entity if they're equal once every space, tab, carriage return and line feed is left out, and the letters A to Z are read as a to z. So a pair that names "Acme Trust" also blocks "ACME TRUST " and "AcmeTrust". That goes for the header's entity, each participant's and both names of a pair, whether you block it before or after you add the account.
 
@@ -162,6 +187,9 @@ Refusals:
 - A pool is refused only if a participant would end negative without `allow_negative`, or a final balance or a sweep wouldn't fit in an Int. If both apply, it's refused as `:overdrawn`.
 - `:overdrawn` names exactly the participants that would end negative, once each and in the order that they were added. Each of them starts negative or has children.
 
+Saving:
+- Any plan that's written as JSON reads back equal, with its instructions, balances and held-back sweeps in the same order.
+
 The calls:
 - `add` and `block` record what they're given and change nothing else, and `parent_of` reads the parent back.
 - `add` refuses just a duplicate, a sweep that's too large, an unknown parent, a level past 10 or a blank entity. Its error names the account and the first of those faults, and the pool is left unchanged.
@@ -174,6 +202,7 @@ The compiler also checks that the package has no way round a ban that names it. 
 
 ## Where the proofs stop
 - They're about the plan as it's returned. A `Plan` is plain data, so neither they nor the ban stop your program from editing one, or from paying a held-back instruction. Paying one from a sub-header to its child can overdraw the sub-header, since the plan didn't fund it.
+- Reading a plan from JSON checks only its form, so it won't notice that someone has changed an amount.
 - They take the balances, entities and pairs as you give them. A pair doesn't block an account whose entity differs from it by more than spacing and the case of A to Z.
 - An account is only tested against those above it. So cash can pass between two blocked participants in different branches, by way of an account that's above both.
 - Only final balances are known to fit in an Int. The header's or a sub-header's running balance, partway through the instructions, may not.
@@ -183,7 +212,8 @@ The compiler also checks that the package has no way round a ban that names it. 
 Nothing above rests on a check at run time.
 
 ## What's only tested
-- The wording of the messages.
+- The wording of the messages, and the form of a plan's JSON.
+- That a plan reads back from inside a record of your own.
 - That leaving out the overdrawn accounts, and those under them, gets a plan, on pools whose amounts are too small to go out of range.
 - That each ban stops an importer's own code from calling `sweep_with_opt_out`, and still lets it call `sweep` (test/ban.sh).
 - The bans' two limits, and that a ban by name stops a trusted package, whether that shares your copy or has its own as a package or a module (slow/trusted.sh, which you run by hand).

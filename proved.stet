@@ -331,7 +331,9 @@ proof fn collecting_brings_no_less(pool: Pool, opt_out: OptOut, id: AccountId, i
   }
 }
 
-// This is `identical`, since `==` would let the balances and held-back sweeps change their order.
 pub proof fn plan_reads_back_from_json(plan: Plan) {
-  claim json.try_decode<Plan>(json.encode(plan)) is some(read_back) and identical(read_back, plan)
+  claim json.try_decode<Plan>(json.encode(plan)) == plan
+
+  // `==` would let the balances and the held-back sweeps change their order.
+  claim json.is_copy(json.try_decode<Plan>(json.encode(plan)), plan)
 }

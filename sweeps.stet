@@ -6,6 +6,7 @@ must be proved
 must not panic
 must terminate
 
+import json { Json }
 import maps
 
 // An importer's ban only sees its own calls of `sweep_with_opt_out`. So nothing else that it can
@@ -204,6 +205,9 @@ pub data Instruction { from: AccountId, to: AccountId, amount: Int }
 // participant's.
 pub type Reason = blocked_pair | target_below_zero | blocked_above(AccountId) | below_minimum
 
+// It's written by its parts and not as its message, so the account that it names reads back.
+Reason is Json
+
 Reason is Shown {
   fn text(self) -> Text {
     match self {
@@ -218,7 +222,8 @@ Reason is Shown {
 // A sweep that a participant's rule called for, and that must not be paid.
 pub data HeldBack { instruction: Instruction, reason: Reason }
 
-pub data Plan {
+// Importers save plans, so the names of these fields and of `Reason`'s cases have to stay.
+pub data Plan is Json {
   // Payments to a parent come first, deepest level first, and then payments from one. So an account
   // has all its cash before it pays any.
   instructions: List<Instruction>,

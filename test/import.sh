@@ -1,5 +1,6 @@
 #!/bin/sh
-# However a program holds the package, it can make every call, and it can ban the opt-out.
+# However a program holds the package, it can make every call and save a plan, and it can ban the
+# opt-out.
 set -e
 
 package=$PWD
@@ -41,7 +42,10 @@ for way in as_package 'as_package trusted' 'as_folder restricted' 'as_folder tru
   echo "== $way"
   $way
   cat > src/main.stet <<END
+import json { Json }
 import $path
+
+data Waiting is Json { plan: sweeps.Plan }
 
 fn main() {
   var pool = sweeps.Pool(sweeps.Header { id: "HQ", entity: "Parent", balance: 0 })
@@ -52,6 +56,8 @@ fn main() {
   pool.block("Parent", "Fenced")
   pool.set_minimum_transfer(7)
   if pool.minimum_transfer != 7 { panic("the minimum should be 7") }
+  waiting = Waiting { plan: pool.sweep() }
+  if json.decode<Waiting>(json.encode(waiting)) != waiting { panic("the plan should read back") }
   opt_out = sweeps.OptOut { allow_negative: true, allow_blocked_pairs: true }
   Console.print("{pool.sweep().balances["HQ"]} {pool.sweep_with_opt_out(opt_out).balances["HQ"]}")
 }

@@ -35,3 +35,16 @@ test "any plan reads back equal, and in the same order" (waiting: Waiting) {
   expect read_back.plan.balances.keys() == waiting.plan.balances.keys()
   expect read_back.plan.held_back.keys() == waiting.plan.held_back.keys()
 }
+
+test "a plan has the form that README.md shows" {
+  expect json.encode(plan_with_every_reason())
+    == [
+      `{"instructions":[{"from":"DE","to":"HQ","amount":9000000000000000001}],`,
+      `"balances":{"DE":0,"A":70,"B":80,"C":0,"D\"\n":10,"HQ":9000000000000001001},`,
+      `"held_back":{`,
+      `"A":{"instruction":{"from":"A","to":"DE","amount":70},"reason":{"blocked_above":"HQ"}},`,
+      `"B":{"instruction":{"from":"B","to":"HQ","amount":80},"reason":"blocked_pair"},`,
+      `"C":{"instruction":{"from":"C","to":"HQ","amount":5},"reason":"target_below_zero"},`,
+      `"D\"\n":{"instruction":{"from":"D\"\n","to":"HQ","amount":10},"reason":"below_minimum"}}}`,
+    ].join("")
+}
