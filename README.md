@@ -219,6 +219,6 @@ Nothing above rests on a check at run time.
 - The bans' two limits, and that a ban by name stops a trusted package, whether that shares your copy or has its own as a package or a module (slow/trusted.sh, which you run by hand).
 - That a program can make every call, and ban the opt-out by name, whether it holds this as a package, a folder or a plain module (test/import.sh).
 - That a program that says `must terminate` is released, whichever calls it makes (test/terminate.sh).
-- Size: test/large.stet fills and sweeps a pool of a million accounts and 100,000 blocked pairs, with the accounts' entities padded and in capitals, which took 0.6 s and 440 MB. test/large_nested.stet does that over ten levels, with every entity on the list, which took 1.6 s and 490 MB. test/large_minimum.stet adds a minimum, with half of the accounts under sub-headers that need their small payments, which took 1.8 s and 530 MB.
+- Size: test/large.stet fills and sweeps a pool of a million accounts and 100,000 blocked pairs, with the accounts' entities padded and in capitals, which took 0.6 s and 440 MB. test/large_nested.stet does that over ten levels, with every entity on the list, which took 1.6 s and 490 MB. test/large_minimum.stet adds a minimum, with half of the accounts under sub-headers that need their small payments, which took 1.8 s and 530 MB. test/large_idle.stet has an idle account in half of its short branches, and reads its plan back from JSON, which took no more than that.
 
 tests/model.tests also compares whole plans with a plain model, on generated pools, levels, minimums and spellings.
