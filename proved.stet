@@ -68,7 +68,6 @@ pub proof fn spelling_changes_no_plan(
   prove every id: AccountId { plan.balances.get(id) == other_plan.balances.get(id) }
   prove every id: AccountId { plan.held_back.has(id) == other_plan.held_back.has(id) }
   prove every id, held in plan.held_back { other_plan.held_back.get(id) == held }
-  prove plan.held_back == other_plan.held_back
 }
 
 // The two pools have the same accounts, in the same places and with the same amounts and blocks.

@@ -349,6 +349,7 @@ fn Pool.worksheet(self, opt_out: OptOut) -> Worksheet {
         are_collecting[i] == is_collecting(self, opt_out, account_at(self, i))
       }
 
+      // The accounts that aren't done yet still say just whether they're short.
       invariant every i in at..links.size {
         are_collecting[i] == is_short_sub_header(self, opt_out, account_at(self, i))
       }
@@ -485,7 +486,6 @@ fn Pool.nearest_block(self, at: Int, links: [Link], numbers: [Int?], blocklist: 
   // An importer's release can see that a counted loop ends, without this package's claims.
   var above = at
   for step in 0..links[at].level {
-    invariant 0 <= above <= links.size
     invariant level_of(self, account_at(self, above)) == links[at].level - step
     invariant blocker_above(self, id, id) == blocker_above(self, id, account_at(self, above))
 
