@@ -141,11 +141,11 @@ To ban that call from your program, put this in its package.stet:
     limits
       nobody may use treasury/sweeps.Pool.sweep_with_opt_out
 
-That stops every call of this copy, even one that a `trusted` package makes for you.
+That ban by name stops the call even if a `trusted` package makes it for you. `nobody may use other opt-outs` bans it too, along with every opt-out that no other line names.
 
 **The bans have two limits, which this package can't remove:**
 
-1. `nobody may use other opt-outs` stops your own calls, but not those of a package that you've marked `trusted`. The ban by name, above, stops those.
+1. The ban on `other opt-outs` stops your own calls, but not those of a package that you've marked `trusted`. The ban by name, above, stops those.
 2. A ban by name covers only the copy that it names, and a package can bring its own copy under another name. If that package is trusted, neither ban stops it. Give each copy a line of its own, as for one that's named bank/sweeps:
 
        limits
