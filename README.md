@@ -39,7 +39,7 @@ That's demo/main.stet, and it prints:
 
 | Call | What it does | It fails with |
 |-|-|-|
-| `Pool(header)` | Starts a pool. The header may end negative | `:blank_entity(id)`, with the header's id |
+| `Pool(header)` | Starts a pool. The header isn't a participant, and may end negative with no limit | `:blank_entity(id)`, with the header's id |
 | `pool.add(id, participant)` | Adds an account, whose rule is `:zero_balance` or `:threshold(target)` | `:duplicate(id)`, `:sweep_too_large(id)` if the gap between its balance and its target doesn't fit in an Int, or `:blank_entity(id)` |
 | `pool.add(id, participant, parent: other)` | Adds an account under the header or a participant | Those, with `:unknown_parent(id)`, or `:too_deep(id)` past level 10, coming before `:blank_entity(id)` |
 | `pool.parent_of(id)` | Returns a participant's parent, and none for any other id | |
@@ -74,7 +74,7 @@ SALES pays DE 400, DE pays the header 150, and DE pays PAYROLL 300.
 
 - A sub-header's sweep takes it to its target once its children's sweeps are paid, leaving out any that are held back. If that's nothing, it has no sweep.
 - If its own sweep is held back, its children still sweep with it, and it ends with what they leave it. So it can be `:overdrawn` though it started in credit.
-- If you pay a held-back sweep by hand, the cash stops at the parent, since the parent's own sweep left it out.
+- A held-back sweep is an ordinary `Instruction`. If you pay it by hand once it's approved, the cash stops at the parent, since the parent's own sweep left it out.
 
 ## The minimum transfer
 A pool has one minimum, for every level and both directions. It starts at 0, and you can set it at any time.
@@ -87,7 +87,7 @@ A sweep of 49 is then held back whole, and one of 50 is paid. No amount is round
 
 The minimum is only there to save fees, so it never gets a pool refused as `:overdrawn`. **Unless you set `allow_negative`, two kinds of sweep are paid in full though they're below it:**
 - One whose account would end negative without it. An account at -10 with a target of 20 gets its 30.
-- The payments to a parent that help a *short* sub-header, which is one that's blocked or has a target below zero, and would end negative with them held back. All of those are paid, even if fewer would do.
+- The payments to a parent that help a *short* sub-header, which is one that's blocked or has a target below zero, and would end negative with them held back. All of those are paid, even if fewer would do, since picking some would make the plan depend on the accounts' order.
 
 A payment helps unless there's an *idle* account on its way up to that sub-header. An account is idle if it has no sweep paid in either direction, whether all the small payments under it are made or none. So a payment that only lessens what the sub-header pays down is made. But if MID has 60 and a target of 100, its child's 5 is held back, since MID's own sweep is too small to be paid either way.
 
