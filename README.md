@@ -208,6 +208,7 @@ The compiler also checks that the package has no way round a ban that names it. 
 - Only final balances are known to fit in an Int. The header's or a sub-header's running balance, partway through the instructions, may not.
 - They say nothing about time, or running out of memory.
 - Your program doesn't inherit the proof that nothing panics. If it says `must not panic` and calls `sweep`, its release is refused. `must only panic explicitly` works.
+- `stet add` exits with 3 and says "NOT READY" when you add a library that's built on this one, and lists this package's guards as unproved. The library is added all the same, and a program that uses it is released and works.
 
 Nothing above rests on a check at run time.
 

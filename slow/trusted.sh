@@ -41,7 +41,7 @@ END
   start ../program
   stet add "$package" treasury/sweeps
 
-  # `stet add` installs a library that's built on this one, but exits with 3 (see REVIEWS.md).
+  # `stet add` installs a library that's built on this one, but exits with 3.
   stet add ../helper acme/helper > added 2>&1 || test $? = 3
   sed 's|^package acme/helper .*|& trusted|' package.stet > unlimited
 
