@@ -1,35 +1,19 @@
 // Pools that have a minimum transfer, as an importer sees them.
-import sweeps { AccountId, Entity, Header, HeldBack, Instruction, OptOut, Participant, Pool }
-import sweeps { NegativeMinimum, Rule }
+import sweeps { AccountId, HeldBack, NegativeMinimum, OptOut, Pool }
+import ./helpers { allow_blocked_pairs, allow_negative, headquarters, held, most, open, pay }
 
-fn headquarters(balance: Int = 1_000, minimum: Int = 50) -> Pool {
-  var pool = Pool(Header { id: "HQ", entity: "HQ", balance })
+fn pool_with_minimum(balance: Int = 1_000, minimum: Int = 50) -> Pool {
+  var pool = headquarters(balance)
   pool.set_minimum_transfer(minimum)
   pool
 }
 
-// Adds an account whose entity is spelled as its id.
-fn open(
-  edit pool: Pool,
-  id: AccountId,
-  balance: Int,
-  under: AccountId? = none,
-  target: Int? = none,
-) {
-  rule: Rule = if target is some(amount) { :threshold(amount) } else { :zero_balance }
-  pool.add(id, Participant { entity: Entity(Text(id)), balance, rule }, parent: under)
-}
-
-fn pay(amount: Int, from: AccountId, to: AccountId) -> Instruction {
-  Instruction { from, to, amount }
-}
-
 fn too_small(amount: Int, from: AccountId, to: AccountId) -> HeldBack {
-  HeldBack { instruction: pay(amount, from, to), reason: :below_minimum }
+  held(amount, from, to, :below_minimum)
 }
 
 test "the minimum starts at 0, and reads back as it was last set" {
-  var pool = Pool(Header { id: "HQ", entity: "HQ", balance: 1_000 })
+  var pool = headquarters()
   expect pool.minimum_transfer == 0
   for amount in [50, Int.max_value(), 1, 0] {
     pool.set_minimum_transfer(amount)
@@ -38,14 +22,14 @@ test "the minimum starts at 0, and reads back as it was last set" {
 }
 
 test "a minimum below zero is refused, and leaves the pool unchanged" {
-  var pool = headquarters()
+  var pool = pool_with_minimum()
   amount = each(-1, Int.min_value())
   expect pool.set_minimum_transfer(amount) fails NegativeMinimum { amount }
-  expect pool == headquarters()
+  expect pool == pool_with_minimum()
 }
 
 test "a sweep below the minimum is held back, and one of exactly the minimum is paid" {
-  var pool = headquarters()
+  var pool = pool_with_minimum()
   open(edit pool, "A", 49)
   open(edit pool, "B", 50)
   open(edit pool, "C", 51)
@@ -57,7 +41,7 @@ test "a sweep below the minimum is held back, and one of exactly the minimum is 
 }
 
 test "a small shortfall is held back too, and an account at its target isn't listed" {
-  var pool = headquarters()
+  var pool = pool_with_minimum()
   open(edit pool, "P", 151, target: 200)
   open(edit pool, "Q", 150, target: 200)
   open(edit pool, "R", 200, target: 200)
@@ -68,8 +52,8 @@ test "a small shortfall is held back too, and an account at its target isn't lis
   expect plan.balances.values() == [151, 200, 200, 950]
 }
 
-fn germany(b: Int) -> Pool {
-  var pool = headquarters()
+fn small_branch(b: Int) -> Pool {
+  var pool = pool_with_minimum()
   open(edit pool, "DE", 20)
   open(edit pool, "A", 30, under: "DE")
   open(edit pool, "B", b, under: "DE")
@@ -77,19 +61,19 @@ fn germany(b: Int) -> Pool {
 }
 
 test "a sub-header's sweep leaves out its children's small ones before it's compared" {
-  idle = germany(b: 40).sweep()
+  idle = small_branch(b: 40).sweep()
   expect idle.instructions.is_empty()
   expect idle.held_back.values()
     == [too_small(20, "DE", "HQ"), too_small(30, "A", "DE"), too_small(40, "B", "DE")]
 
-  plan = germany(b: 60).sweep()
+  plan = small_branch(b: 60).sweep()
   expect plan.instructions == [pay(60, "B", "DE"), pay(80, "DE", "HQ")]
   expect plan.held_back.values() == [too_small(30, "A", "DE")]
   expect plan.balances["HQ"] == 1_080
 }
 
 test "a sub-header whose sweep is too small still sweeps with its children" {
-  var pool = headquarters()
+  var pool = pool_with_minimum()
   open(edit pool, "DE", 10)
   open(edit pool, "SALES", 400, under: "DE")
   open(edit pool, "PAYROLL", 100, under: "DE", target: 480)
@@ -101,17 +85,15 @@ test "a sub-header whose sweep is too small still sweeps with its children" {
 }
 
 test "the other reasons come first, and no opt-out lifts the minimum" {
-  var pool = headquarters()
+  var pool = pool_with_minimum()
   open(edit pool, "A", 10)
   open(edit pool, "B", 10, target: -5)
   pool.block("A", "HQ")
 
   plan = pool.sweep()
   expect plan.instructions.is_empty()
-  expect plan.held_back.values() == [
-    HeldBack { instruction: pay(10, "A", "HQ"), reason: :blocked_pair },
-    HeldBack { instruction: pay(15, "B", "HQ"), reason: :target_below_zero },
-  ]
+  expect plan.held_back.values()
+    == [held(10, "A", "HQ", :blocked_pair), held(15, "B", "HQ", :target_below_zero)]
 
   lifted = pool.sweep_with_opt_out(OptOut { allow_negative: true, allow_blocked_pairs: true })
   expect lifted.instructions.is_empty()
@@ -119,13 +101,13 @@ test "the other reasons come first, and no opt-out lifts the minimum" {
 }
 
 test "a block further above comes before the minimum" {
-  var pool = germany(b: 60)
+  var pool = small_branch(b: 60)
   pool.block("A", "HQ")
   expect pool.sweep().held_back["A"].reason == :blocked_above("HQ")
 }
 
 test "the minimum can be set again once the accounts are added" {
-  var pool = Pool(Header { id: "HQ", entity: "HQ", balance: 1_000 })
+  var pool = headquarters()
   open(edit pool, "A", 1)
   expect pool.sweep().instructions == [pay(1, "A", "HQ")]
 
@@ -142,10 +124,8 @@ test "the minimum can be set again once the accounts are added" {
   expect pool.sweep().instructions == [pay(1, "A", "HQ")]
 }
 
-const allow_negative = OptOut { allow_negative: true }
-
 test "a small sweep is paid in full if its account would end negative, unless that's allowed" {
-  var pool = headquarters()
+  var pool = pool_with_minimum()
   open(edit pool, "A", -1)
   open(edit pool, "B", -10, target: 20)
   open(edit pool, "C", 0, target: 20)
@@ -154,7 +134,7 @@ test "a small sweep is paid in full if its account would end negative, unless th
   expect plan.instructions == [pay(1, "HQ", "A"), pay(30, "HQ", "B")]
   expect plan.held_back.values() == [too_small(20, "HQ", "C")]
   expect plan.balances.values() == [0, 20, 0, 969]
-  expect pool.sweep_with_opt_out(OptOut { allow_blocked_pairs: true }) == plan
+  expect pool.sweep_with_opt_out(allow_blocked_pairs) == plan
 
   lifted = pool.sweep_with_opt_out(allow_negative)
   expect lifted.instructions.is_empty()
@@ -164,7 +144,7 @@ test "a small sweep is paid in full if its account would end negative, unless th
 }
 
 test "a sub-header that its children would leave negative is funded, however little it needs" {
-  var pool = headquarters()
+  var pool = pool_with_minimum()
   open(edit pool, "EU", 0)
   open(edit pool, "DE", 40, under: "EU")
   open(edit pool, "PAYROLL", 0, under: "DE", target: 60)
@@ -175,7 +155,7 @@ test "a sub-header that its children would leave negative is funded, however lit
 }
 
 test "a small overdraft that's blocked still refuses the pool, and is the only one named" {
-  var pool = headquarters()
+  var pool = pool_with_minimum()
   open(edit pool, "A", -10)
   open(edit pool, "B", -10)
   pool.block("B", "HQ")
@@ -183,8 +163,8 @@ test "a small overdraft that's blocked still refuses the pool, and is the only o
 }
 
 // Nothing can fund DE from above, and it has to pay PAYROLL 100.
-fn blocked_germany(balance: Int) -> Pool {
-  var pool = headquarters()
+fn blocked_payroll_branch(balance: Int) -> Pool {
+  var pool = pool_with_minimum()
   open(edit pool, "DE", balance)
   open(edit pool, "PAYROLL", 0, under: "DE", target: 100)
   open(edit pool, "SALES", 30, under: "DE")
@@ -196,7 +176,7 @@ fn blocked_germany(balance: Int) -> Pool {
 }
 
 test "a blocked sub-header that would be overdrawn collects the small payments under it" {
-  plan = blocked_germany(each(60, 99)).sweep()
+  plan = blocked_payroll_branch(each(60, 99)).sweep()
   expect plan.instructions
     == [pay(10, "SHOP", "SALES"), pay(40, "SALES", "DE"), pay(100, "DE", "PAYROLL")]
   expect plan.held_back["FLOAT"] == too_small(20, "DE", "FLOAT")
@@ -204,18 +184,18 @@ test "a blocked sub-header that would be overdrawn collects the small payments u
 }
 
 test "it collects none if it can do without them, or may end negative" {
-  expect blocked_germany(100).sweep().instructions == [pay(100, "DE", "PAYROLL")]
+  expect blocked_payroll_branch(100).sweep().instructions == [pay(100, "DE", "PAYROLL")]
 
-  lifted = blocked_germany(99).sweep_with_opt_out(allow_negative)
+  lifted = blocked_payroll_branch(99).sweep_with_opt_out(allow_negative)
   expect lifted.instructions == [pay(100, "DE", "PAYROLL")] and lifted.balances["DE"] == -1
 }
 
 test "the pool is refused if even those don't cover it" {
-  expect blocked_germany(59).sweep() fails :overdrawn(["DE"])
+  expect blocked_payroll_branch(59).sweep() fails :overdrawn(["DE"])
 }
 
 test "a small payment that couldn't reach the overdrawn sub-header is still held back" {
-  var pool = blocked_germany(60)
+  var pool = blocked_payroll_branch(60)
   open(edit pool, "LOW", 0, under: "DE", target: -1)
   open(edit pool, "KIOSK", 10, under: "LOW")
   expect pool.sweep().held_back["KIOSK"] == too_small(10, "KIOSK", "LOW")
@@ -223,17 +203,13 @@ test "a small payment that couldn't reach the overdrawn sub-header is still held
 
 // Nothing can fund TRUST from above, and MID would like to hold 100.
 fn trust_over_mid(trust: Int, mid: Int, c: Int, a: Int? = none) -> Pool {
-  var pool = headquarters()
+  var pool = pool_with_minimum()
   pool.block("TRUST", "HQ")
   open(edit pool, "TRUST", trust)
   if a is some(balance) { open(edit pool, "A", balance, under: "TRUST") }
   open(edit pool, "MID", mid, under: "TRUST", target: 100)
   open(edit pool, "C", c, under: "MID")
   pool
-}
-
-fn blocked_trust(amount: Int) -> HeldBack {
-  HeldBack { instruction: pay(amount, "TRUST", "HQ"), reason: :blocked_pair }
 }
 
 test "a small payment is held back if it would stop at an account that has no sweep either way" {
@@ -247,7 +223,7 @@ test "a small payment is held back if it would stop at an account that has no sw
 test "it's made if some of it goes on up" {
   plan = trust_over_mid(trust: -10, mid: 60, c: 45, a: 10).sweep()
   expect plan.instructions == [pay(45, "C", "MID"), pay(10, "A", "TRUST"), pay(5, "MID", "TRUST")]
-  expect plan.held_back.values() == [blocked_trust(5)]
+  expect plan.held_back.values() == [held(5, "TRUST", "HQ", :blocked_pair)]
 }
 
 test "it's made if it only lessens what the short sub-header pays down" {
@@ -256,7 +232,8 @@ test "it's made if it only lessens what the short sub-header pays down" {
 
   spared = trust_over_mid(trust: 45, mid: 50, c: 5).sweep()
   expect spared.instructions == [pay(5, "C", "MID")]
-  expect spared.held_back.values() == [blocked_trust(45), too_small(45, "TRUST", "MID")]
+  expect spared.held_back.values()
+    == [held(45, "TRUST", "HQ", :blocked_pair), too_small(45, "TRUST", "MID")]
 }
 
 test "those further under an account with no sweep are held back too, and those beside it aren't" {
@@ -267,7 +244,7 @@ test "those further under an account with no sweep are held back too, and those 
   plan = pool.sweep()
   expect plan.instructions == [pay(10, "A", "TRUST"), pay(5, "E", "TRUST")]
   expect plan.held_back.values() == [
-    blocked_trust(5),
+    held(5, "TRUST", "HQ", :blocked_pair),
     too_small(40, "TRUST", "MID"),
     too_small(5, "C", "MID"),
     too_small(5, "D", "C"),
@@ -281,10 +258,8 @@ test "a second short sub-header, under an account with no sweep, still collects 
   expect pool.sweep().instructions == [pay(3, "KIOSK", "LOW"), pay(10, "A", "TRUST")]
 }
 
-const most = Int.max_value()
-
 test "the largest minimum lets only the largest sweep through" {
-  var pool = headquarters(-1_000, minimum: most)
+  var pool = pool_with_minimum(-1_000, minimum: most)
   open(edit pool, "A", most)
   open(edit pool, "B", most - 1)
 
@@ -295,7 +270,7 @@ test "the largest minimum lets only the largest sweep through" {
 }
 
 test "what a small sweep leaves in a sub-header has to fit in 64 bits" {
-  var pool = headquarters()
+  var pool = pool_with_minimum()
   open(edit pool, "DE", most - 49, target: most)
   open(edit pool, "A", 50, under: "DE")
   expect pool.sweep() fails :header_out_of_range

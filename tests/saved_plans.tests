@@ -1,26 +1,27 @@
 // Plans that an importer writes as JSON, and reads back.
 import json { Json }
-import sweeps { Header, Instruction, Participant, Plan, Pool }
+import sweeps { Plan }
+import ./helpers { headquarters, keeping, pay, zeroed }
 
 data Waiting is Json { approver: Text, plan: Plan }
 
 const large = 9_000_000_000_000_000_001
 
 fn plan_with_every_reason() -> Plan {
-  var pool = Pool(Header { id: "HQ", entity: "HQ", balance: 1_000 })
+  var pool = headquarters()
   pool.set_minimum_transfer(50)
   pool.block("T", "HQ")
-  pool.add("DE", Participant { entity: "DE", balance: large, rule: :zero_balance })
-  pool.add("A", Participant { entity: "T", balance: 70, rule: :zero_balance }, parent: "DE")
-  pool.add("B", Participant { entity: "T", balance: 80, rule: :zero_balance })
-  pool.add("C", Participant { entity: "C", balance: 0, rule: :threshold(-5) })
-  pool.add("D\"\n", Participant { entity: "D", balance: 10, rule: :zero_balance })
+  pool.add("DE", zeroed(large, "DE"))
+  pool.add("A", zeroed(70, "T"), parent: "DE")
+  pool.add("B", zeroed(80, "T"))
+  pool.add("C", keeping(0, target: -5, entity: "C"))
+  pool.add("D\"\n", zeroed(10, "D"))
   pool.sweep()
 }
 
 test "a record that holds a plan reads back equal" {
   plan = plan_with_every_reason()
-  expect plan.instructions == [Instruction { from: "DE", to: "HQ", amount: large }]
+  expect plan.instructions == [pay(large, "DE", "HQ")]
   expect plan.held_back.keys() == ["A", "B", "C", "D\"\n"]
   expect plan.held_back.values().map(held => held.reason)
     == [:blocked_above("HQ"), :blocked_pair, :target_below_zero, :below_minimum]

@@ -1,34 +1,22 @@
 // How entities' names are matched against the blocked pairs, as an importer sees it.
-import sweeps { AccountId, Entity, Header, HeldBack, Instruction, OptOut, Participant, Pool }
-
-fn headed_by(entity: Entity) -> Pool { Pool(Header { id: "HQ", entity, balance: 1_000 }) }
+import sweeps { Entity, Pool }
+import ./helpers { allow_blocked_pairs, allow_negative, basic_characters, headquarters, held }
+import ./helpers { keeping, pay, zeroed }
 
 fn acme() -> Pool {
-  var pool = headed_by("Acme Holdings")
+  var pool = headquarters(entity: "Acme Holdings")
   pool.block("Acme Holdings", "Acme Trust")
   pool
 }
 
-fn zeroed(entity: Entity, balance: Int) -> Participant {
-  Participant { entity, balance, rule: :zero_balance }
-}
-
-fn pay(from: AccountId, to: AccountId, amount: Int) -> Instruction {
-  Instruction { from, to, amount }
-}
-
-fn blocked(from: AccountId, to: AccountId, amount: Int) -> HeldBack {
-  HeldBack { instruction: pay(from, to, amount), reason: :blocked_pair }
-}
-
 test "a blocked entity in capitals is held back, and reads back as it was spelled" {
   var pool = acme()
-  pool.add("CLIENTS", zeroed("ACME TRUST", 900))
-  pool.add("SALES", zeroed("Acme DE", 250))
+  pool.add("CLIENTS", zeroed(900, "ACME TRUST"))
+  pool.add("SALES", zeroed(250, "Acme DE"))
 
   plan = pool.sweep()
-  expect plan.instructions == [pay("SALES", "HQ", 250)]
-  expect plan.held_back.values() == [blocked("CLIENTS", "HQ", 900)]
+  expect plan.instructions == [pay(250, "SALES", "HQ")]
+  expect plan.held_back.values() == [held(900, "CLIENTS", "HQ", :blocked_pair)]
   expect plan.balances["CLIENTS"] == 900 and plan.balances["SALES"] == 0
   expect plan.balances["HQ"] == 1_250
   expect pool.participants["CLIENTS"].entity == "ACME TRUST"
@@ -36,80 +24,81 @@ test "a blocked entity in capitals is held back, and reads back as it was spelle
 
 test "a blocked entity is held back however it's spaced" {
   var pool = acme()
-  pool.add("A", zeroed("Acme Trust   ", 10))
-  pool.add("B", zeroed("AcmeTrust", 20))
-  pool.add("C", Participant { entity: " acme\ttrust\r\n", balance: 30, rule: :threshold(100) })
+  pool.add("A", zeroed(10, "Acme Trust   "))
+  pool.add("B", zeroed(20, "AcmeTrust"))
+  pool.add("C", keeping(30, target: 100, entity: " acme\ttrust\r\n"))
 
   plan = pool.sweep()
   expect plan.instructions.is_empty()
-  expect plan.held_back.values()
-    == [blocked("A", "HQ", 10), blocked("B", "HQ", 20), blocked("HQ", "C", 70)]
+  expect plan.held_back.values() == [
+    held(10, "A", "HQ", :blocked_pair),
+    held(20, "B", "HQ", :blocked_pair),
+    held(70, "HQ", "C", :blocked_pair),
+  ]
   expect plan.balances["A"] == 10 and plan.balances["B"] == 20 and plan.balances["C"] == 30
   expect plan.balances["HQ"] == 1_000
 }
 
 test "the header's entity and a pair that's blocked later are matched in the same way" {
-  var pool = headed_by("ACME HOLDINGS ")
-  pool.add("CLIENTS", zeroed("Acme Trust", 900))
+  var pool = headquarters(entity: "ACME HOLDINGS ")
+  pool.add("CLIENTS", zeroed(900, "Acme Trust"))
   pool.block("acme trust", "Acme Holdings")
 
   plan = pool.sweep()
   expect plan.instructions.is_empty()
-  expect plan.held_back.values() == [blocked("CLIENTS", "HQ", 900)]
+  expect plan.held_back.values() == [held(900, "CLIENTS", "HQ", :blocked_pair)]
   expect pool.header.entity == "ACME HOLDINGS "
   expect pool.blocked_pairs.keys() == [(Entity("acme trust"), Entity("Acme Holdings"))]
 }
 
 test "a blocked overdraft in capitals refuses the pool, unless a default is lifted" {
   var pool = acme()
-  pool.add("CLIENTS", zeroed("ACME TRUST", -40))
+  pool.add("CLIENTS", zeroed(-40, "ACME TRUST"))
   expect pool.sweep() fails :overdrawn(["CLIENTS"])
 
-  left = pool.sweep_with_opt_out(OptOut { allow_negative: true })
+  left = pool.sweep_with_opt_out(allow_negative)
   expect left.instructions.is_empty() and left.balances["CLIENTS"] == -40
-  expect left.held_back.values() == [blocked("HQ", "CLIENTS", 40)]
+  expect left.held_back.values() == [held(40, "HQ", "CLIENTS", :blocked_pair)]
 
-  covered = pool.sweep_with_opt_out(OptOut { allow_blocked_pairs: true })
-  expect covered.instructions == [pay("HQ", "CLIENTS", 40)] and covered.balances["HQ"] == 960
+  covered = pool.sweep_with_opt_out(allow_blocked_pairs)
+  expect covered.instructions == [pay(40, "HQ", "CLIENTS")] and covered.balances["HQ"] == 960
 }
 
 test "extra words, punctuation and the case of an accented letter make another entity" {
   var pool = acme()
   pool.block("Acme Holdings", "Société")
-  pool.add("A", zeroed("Acme Trust Ltd", 10))
-  pool.add("B", zeroed("Acme-Trust", 20))
-  pool.add("C", zeroed("SOCIÉTÉ", 30))
-  pool.add("D", zeroed("SOCIéTé", 40))
+  pool.add("A", zeroed(10, "Acme Trust Ltd"))
+  pool.add("B", zeroed(20, "Acme-Trust"))
+  pool.add("C", zeroed(30, "SOCIÉTÉ"))
+  pool.add("D", zeroed(40, "SOCIéTé"))
 
   plan = pool.sweep()
-  expect plan.instructions == [pay("A", "HQ", 10), pay("B", "HQ", 20), pay("C", "HQ", 30)]
-  expect plan.held_back.values() == [blocked("D", "HQ", 40)]
+  expect plan.instructions == [pay(10, "A", "HQ"), pay(20, "B", "HQ"), pay(30, "C", "HQ")]
+  expect plan.held_back.values() == [held(40, "D", "HQ", :blocked_pair)]
   expect plan.balances["HQ"] == 1_060
 }
 
 test "a pair may spell one entity in two ways, but ids are compared exactly" {
-  var pool = headed_by("Acme Holdings")
+  var pool = headquarters(entity: "Acme Holdings")
   pool.block("Acme Holdings", "ACME HOLDINGS")
-  pool.add("ops", zeroed("acme holdings", 10))
-  pool.add("OPS", zeroed("Acme DE", 20))
+  pool.add("ops", zeroed(10, "acme holdings"))
+  pool.add("OPS", zeroed(20, "Acme DE"))
 
   plan = pool.sweep()
-  expect plan.instructions == [pay("OPS", "HQ", 20)] and plan.balances["HQ"] == 1_020
-  expect plan.held_back.values() == [blocked("ops", "HQ", 10)]
+  expect plan.instructions == [pay(20, "OPS", "HQ")] and plan.balances["HQ"] == 1_020
+  expect plan.held_back.values() == [held(10, "ops", "HQ", :blocked_pair)]
 }
 
 // Whether blocking the one name holds back an account of the other.
-fn are_matched(listed: Entity, held: Entity) -> Bool {
-  var pool = headed_by("Parent")
+fn are_matched(listed: Entity, spelled: Entity) -> Bool {
+  var pool = headquarters(entity: "Parent")
   pool.block("Parent", listed)
-  pool.add("A", zeroed(held, 1))
+  pool.add("A", zeroed(1, spelled))
   pool.sweep().held_back.has("A")
 }
 
-// This reaches the form feed, the vertical tab, and each of Unicode's other spaces.
 test "just four characters are left out of a name" {
-  characters = List.filled_by(0x10000, code => u32(code)).filter_map(code => Char.of(code))
-  ignored = characters.filter(each => are_matched("ab", Entity("a{each}b")))
+  ignored = basic_characters().filter(each => are_matched("ab", Entity("a{each}b")))
   expect ignored == ['\t', '\n', '\r', ' ']
 }
 

@@ -1,28 +1,7 @@
 // Pools whose accounts sweep through sub-headers, as an importer sees them.
-import sweeps { AccountId, Entity, Header, HeldBack, Instruction, OptOut, Participant, Pool }
-import sweeps { Reason, Rule }
-
-fn headquarters(balance: Int = 1_000) -> Pool { Pool(Header { id: "HQ", entity: "HQ", balance }) }
-
-// Adds an account whose entity is spelled as its id.
-fn open(
-  edit pool: Pool,
-  id: AccountId,
-  balance: Int,
-  under: AccountId? = none,
-  target: Int? = none,
-) {
-  rule: Rule = if target is some(amount) { :threshold(amount) } else { :zero_balance }
-  pool.add(id, Participant { entity: Entity(Text(id)), balance, rule }, parent: under)
-}
-
-fn pay(amount: Int, from: AccountId, to: AccountId) -> Instruction {
-  Instruction { from, to, amount }
-}
-
-fn held(instruction: Instruction, reason: Reason) -> HeldBack { HeldBack { instruction, reason } }
-
-const allow_negative = OptOut { allow_negative: true }
+import sweeps { AccountId, Pool }
+import ./helpers { allow_blocked_pairs, allow_negative, headquarters, held, level, most, open }
+import ./helpers { pay, zeroed }
 
 fn germany(sales: Int = 400) -> Pool {
   var pool = headquarters()
@@ -30,10 +9,6 @@ fn germany(sales: Int = 400) -> Pool {
   open(edit pool, "SALES", sales, under: "DE")
   open(edit pool, "PAYROLL", -100, under: "DE", target: 200)
   pool
-}
-
-fn level(number: Int) -> AccountId {
-  if number == 0 { "HQ" } else { AccountId("L{number}") }
 }
 
 fn ten_levels() -> Pool {
@@ -117,7 +92,7 @@ fn blocked_germany(sales: Int) -> Pool {
 test "a sub-header that's held back still sweeps with its children" {
   plan = blocked_germany(sales: 400).sweep()
   expect plan.instructions == [pay(400, "SALES", "DE"), pay(300, "DE", "PAYROLL")]
-  expect plan.held_back.values() == [held(pay(150, "DE", "HQ"), :blocked_pair)]
+  expect plan.held_back.values() == [held(150, "DE", "HQ", :blocked_pair)]
   expect plan.balances["DE"] == 150 and plan.balances["HQ"] == 1_000
 }
 
@@ -133,7 +108,7 @@ test "a blocked sub-header that its children overdraw is named, though it starte
 
   plan = pool.sweep_with_opt_out(allow_negative)
   expect plan.instructions == [pay(200, "SALES", "DE"), pay(300, "DE", "PAYROLL")]
-  expect plan.held_back.values() == [held(pay(50, "HQ", "DE"), :blocked_pair)]
+  expect plan.held_back.values() == [held(50, "HQ", "DE", :blocked_pair)]
   expect plan.balances["DE"] == -50
 }
 
@@ -155,7 +130,7 @@ test "a pair across branches holds nothing back, and a low target holds just its
 
   plan = pool.sweep()
   expect plan.instructions == [pay(30, "A", "DE"), pay(10, "HQ", "FR"), pay(10, "FR", "B")]
-  expect plan.held_back.values() == [held(pay(50, "DE", "HQ"), :target_below_zero)]
+  expect plan.held_back.values() == [held(50, "DE", "HQ", :target_below_zero)]
   expect plan.balances["DE"] == 30 and plan.balances["HQ"] == 990
 }
 
@@ -163,8 +138,7 @@ fn client_money() -> Pool {
   var pool = headquarters()
   open(edit pool, "EU", 0)
   open(edit pool, "DE", 5, under: "EU")
-  clients = Participant { entity: "Trust", balance: 900, rule: :zero_balance }
-  pool.add("CLIENTS", clients, parent: "DE")
+  pool.add("CLIENTS", zeroed(900, "Trust"), parent: "DE")
   pool.block("hq", "TRUST")
   pool
 }
@@ -172,7 +146,7 @@ fn client_money() -> Pool {
 test "cash that's blocked with the header can't reach it through a sub-header" {
   plan = client_money().sweep()
   expect plan.instructions == [pay(5, "DE", "EU"), pay(5, "EU", "HQ")]
-  expect plan.held_back.values() == [held(pay(900, "CLIENTS", "DE"), :blocked_above("HQ"))]
+  expect plan.held_back.values() == [held(900, "CLIENTS", "DE", :blocked_above("HQ"))]
   expect plan.balances["CLIENTS"] == 900 and plan.balances["HQ"] == 1_005
 }
 
@@ -183,7 +157,7 @@ test "the reason is the nearest block, and allowing blocked pairs lifts them all
   pool.block("Trust", "DE")
   expect pool.sweep().held_back["CLIENTS"].reason == :blocked_pair
 
-  plan = pool.sweep_with_opt_out(OptOut { allow_blocked_pairs: true })
+  plan = pool.sweep_with_opt_out(allow_blocked_pairs)
   expect plan.instructions
     == [pay(900, "CLIENTS", "DE"), pay(905, "DE", "EU"), pay(905, "EU", "HQ")]
   expect plan.held_back.is_empty()
@@ -199,17 +173,15 @@ test "a block above comes before a low target, though the account above doesn't 
   expect pool.sweep().held_back["A"].reason == :blocked_above("EU")
   expect pool.sweep_with_opt_out(allow_negative).held_back["A"].reason == :blocked_above("EU")
 
-  lifted = pool.sweep_with_opt_out(OptOut { allow_blocked_pairs: true })
+  lifted = pool.sweep_with_opt_out(allow_blocked_pairs)
   expect lifted.held_back["A"].reason == :target_below_zero
 }
 
 test "a block reaches from level 10 to the header" {
   var pool = ten_levels()
   pool.block("L10", "HQ")
-  expect pool.sweep().held_back.values() == [held(pay(1, "L10", "L9"), :blocked_above("HQ"))]
+  expect pool.sweep().held_back.values() == [held(1, "L10", "L9", :blocked_above("HQ"))]
 }
-
-const most = Int.max_value()
 
 test "a sub-header's sweep has to fit in 64 bits, but its running balance needn't" {
   var pool = headquarters(-1_000)
