@@ -120,7 +120,7 @@ test "a sweep to a target below zero is held back whole" {
   expect plan.held_back["A"] == held(101, "A", "HQ", :target_below_zero)
 }
 
-test "a sweep with both faults is listed as blocked" {
+test "a sweep that's blocked and has a target below zero is listed as blocked" {
   var pool = empty_pool()
   pool.add("A", keeping(100, target: -1))
   pool.block("Parent", "Sub")
@@ -170,7 +170,7 @@ test "allowing blocked pairs still holds back a target below zero" {
   expect plan.held_back["both"].reason == :target_below_zero
 }
 
-test "with both lifted, nothing is held back" {
+test "with both defaults lifted, no block or target below zero holds a sweep back" {
   opt_out = OptOut { allow_negative: true, allow_blocked_pairs: true }
   plan = pool_that_needs_both_lifted().sweep_with_opt_out(opt_out)
   expect plan.held_back.is_empty() and plan.balances["HQ"] == 167

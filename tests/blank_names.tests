@@ -46,7 +46,7 @@ fn is_refused(entity: Entity) -> Bool {
   false
 }
 
-test "just four characters are blank" {
+test "just a space, a tab, a carriage return and a line feed are blank in an entity's name" {
   expect basic_characters().filter(each => is_refused(Entity("{each}"))) == ['\t', '\n', '\r', ' ']
 }
 

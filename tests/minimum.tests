@@ -40,7 +40,7 @@ test "a sweep below the minimum is held back, and one of exactly the minimum is 
   expect plan.balances.values() == [49, 0, 0, 1_101]
 }
 
-test "a small shortfall is held back too, and an account at its target isn't listed" {
+test "a small shortfall is held back, and an account at its target isn't listed" {
   var pool = pool_with_minimum()
   open(edit pool, "P", 151, target: 200)
   open(edit pool, "Q", 150, target: 200)
@@ -84,7 +84,7 @@ test "a sub-header whose sweep is too small still sweeps with its children" {
   expect plan.balances.values() == [30, 0, 480, 1_000]
 }
 
-test "the other reasons come first, and no opt-out lifts the minimum" {
+test "a block or a target below zero comes before the minimum, which no opt-out lifts" {
   var pool = pool_with_minimum()
   open(edit pool, "A", 10)
   open(edit pool, "B", 10, target: -5)
@@ -183,14 +183,14 @@ test "a blocked sub-header that would be overdrawn collects the small payments u
   expect plan.held_back["UK"] == too_small(5, "UK", "HQ")
 }
 
-test "it collects none if it can do without them, or may end negative" {
+test "a blocked sub-header collects no small payments if it needs none, or may end negative" {
   expect blocked_payroll_branch(100).sweep().instructions == [pay(100, "DE", "PAYROLL")]
 
   lifted = blocked_payroll_branch(99).sweep_with_opt_out(allow_negative)
   expect lifted.instructions == [pay(100, "DE", "PAYROLL")] and lifted.balances["DE"] == -1
 }
 
-test "the pool is refused if even those don't cover it" {
+test "a pool is refused if all the small payments under a blocked sub-header don't cover it" {
   expect blocked_payroll_branch(59).sweep() fails :overdrawn(["DE"])
 }
 
@@ -220,13 +220,13 @@ test "a small payment is held back if it would stop at an account that has no sw
   expect plan.balances.values() == [0, 0, 60, c, 1_000]
 }
 
-test "it's made if some of it goes on up" {
+test "a small payment is made if some of it goes on up to the short sub-header" {
   plan = trust_over_mid(trust: -10, mid: 60, c: 45, a: 10).sweep()
   expect plan.instructions == [pay(45, "C", "MID"), pay(10, "A", "TRUST"), pay(5, "MID", "TRUST")]
   expect plan.held_back.values() == [held(5, "TRUST", "HQ", :blocked_pair)]
 }
 
-test "it's made if it only lessens what the short sub-header pays down" {
+test "a small payment is made if it only lessens what the short sub-header pays down" {
   lessened = trust_over_mid(trust: 95, mid: 0, c: 5).sweep()
   expect lessened.instructions == [pay(5, "C", "MID"), pay(95, "TRUST", "MID")]
 
@@ -236,7 +236,7 @@ test "it's made if it only lessens what the short sub-header pays down" {
     == [held(45, "TRUST", "HQ", :blocked_pair), too_small(45, "TRUST", "MID")]
 }
 
-test "those further under an account with no sweep are held back too, and those beside it aren't" {
+test "small payments are held back at any depth under an idle account, but not beside it" {
   var pool = trust_over_mid(trust: -10, mid: 60, c: 5, a: 10)
   open(edit pool, "D", 5, under: "C")
   open(edit pool, "E", 5, under: "TRUST")
@@ -251,7 +251,7 @@ test "those further under an account with no sweep are held back too, and those 
   ]
 }
 
-test "a second short sub-header, under an account with no sweep, still collects its own" {
+test "a short sub-header that's under an idle account still collects its small payments" {
   var pool = trust_over_mid(trust: -10, mid: 60, c: 5, a: 10)
   open(edit pool, "LOW", -3, under: "MID", target: -1)
   open(edit pool, "KIOSK", 3, under: "LOW")

@@ -19,7 +19,7 @@ fn plan_with_every_reason() -> Plan {
   pool.sweep()
 }
 
-test "a record that holds a plan reads back equal" {
+test "a record that holds a plan reads back from JSON equal" {
   plan = plan_with_every_reason()
   expect plan.instructions == [pay(large, "DE", "HQ")]
   expect plan.held_back.keys() == ["A", "B", "C", "D\"\n"]
@@ -30,14 +30,14 @@ test "a record that holds a plan reads back equal" {
   expect json.decode<Waiting>(json.encode(waiting)) == waiting
 }
 
-test "any plan reads back equal, and in the same order" (waiting: Waiting) {
+test "any plan reads back from JSON equal, and in the same order" (waiting: Waiting) {
   read_back = json.decode<Waiting>(json.encode(waiting))
   expect read_back == waiting
   expect read_back.plan.balances.keys() == waiting.plan.balances.keys()
   expect read_back.plan.held_back.keys() == waiting.plan.held_back.keys()
 }
 
-test "a plan has the form that README.md shows" {
+test "a plan's JSON has the form that README.md shows" {
   expect json.encode(plan_with_every_reason())
     == [
       `{"instructions":[{"from":"DE","to":"HQ","amount":9000000000000000001}],`,

@@ -39,7 +39,7 @@ test "a blocked entity is held back however it's spaced" {
   expect plan.balances["HQ"] == 1_000
 }
 
-test "the header's entity and a pair that's blocked later are matched in the same way" {
+test "case and spacing are ignored in the header's entity, and in a pair that's blocked later" {
   var pool = headquarters(entity: "ACME HOLDINGS ")
   pool.add("CLIENTS", zeroed(900, "Acme Trust"))
   pool.block("acme trust", "Acme Holdings")

@@ -150,7 +150,7 @@ test "cash that's blocked with the header can't reach it through a sub-header" {
   expect plan.balances["CLIENTS"] == 900 and plan.balances["HQ"] == 1_005
 }
 
-test "the reason is the nearest block, and allowing blocked pairs lifts them all" {
+test "a held-back sweep's reason is its nearest block, and the opt-out lifts every block" {
   var pool = client_money()
   pool.block("Trust", "EU")
   expect pool.sweep().held_back["CLIENTS"].reason == :blocked_above("EU")
