@@ -1,6 +1,7 @@
 // Pools that have a minimum transfer, as an importer sees them.
 import sweeps { AccountId, HeldBack, NegativeMinimum, OptOut, Pool }
-import ./helpers { allow_blocked_pairs, allow_negative, headquarters, held, most, open, pay }
+import ./helpers { allow_blocked_pairs, allow_negative, headquarters, held, level, most, open }
+import ./helpers { pay }
 
 fn pool_with_minimum(balance: Int = 1_000, minimum: Int = 50) -> Pool {
   var pool = headquarters(balance)
@@ -154,6 +155,21 @@ test "a sub-header that its children would leave negative is funded, however lit
   expect plan.held_back.is_empty() and plan.balances.values() == [0, 0, 60, 980]
 }
 
+test "a minimum can add instructions, by having an overdraft funded through every level" {
+  var pool = headquarters()
+  for number in 1..=9 { open(edit pool, level(number), 0, under: level(number - 1)) }
+  open(edit pool, "A", 10, under: "L9")
+  open(edit pool, "B", -10, under: "L9")
+  expect pool.sweep().instructions == [pay(10, "A", "L9"), pay(10, "L9", "B")]
+
+  pool.set_minimum_transfer(50)
+  plan = pool.sweep()
+  expect plan.instructions
+    == List.filled_by(9, n => pay(10, level(n), level(n + 1))) + [pay(10, "L9", "B")]
+  expect plan.held_back.values() == [too_small(10, "A", "L9")]
+  expect plan.balances["HQ"] == 990
+}
+
 test "a small overdraft that's blocked still refuses the pool, and is the only one named" {
   var pool = pool_with_minimum()
   open(edit pool, "A", -10)
@@ -199,6 +215,23 @@ test "a small payment that couldn't reach the overdrawn sub-header is still held
   open(edit pool, "LOW", 0, under: "DE", target: -1)
   open(edit pool, "KIOSK", 10, under: "LOW")
   expect pool.sweep().held_back["KIOSK"] == too_small(10, "KIOSK", "LOW")
+}
+
+test "a short sub-header collects more than it needs, but nothing once its block is lifted" {
+  var pool = pool_with_minimum()
+  pool.block("TRUST", "HQ")
+  open(edit pool, "TRUST", -1)
+  open(edit pool, "A", 10, under: "TRUST")
+  open(edit pool, "B", 20, under: "TRUST")
+
+  plan = pool.sweep()
+  expect plan.instructions == [pay(10, "A", "TRUST"), pay(20, "B", "TRUST")]
+  expect plan.held_back.values() == [held(29, "TRUST", "HQ", :blocked_pair)]
+
+  lifted = pool.sweep_with_opt_out(allow_blocked_pairs)
+  expect lifted.instructions == [pay(1, "HQ", "TRUST")]
+  expect lifted.held_back.values() == [too_small(10, "A", "TRUST"), too_small(20, "B", "TRUST")]
+  expect lifted.balances["HQ"] == 999
 }
 
 // Nothing can fund TRUST from above, and MID would like to hold 100.

@@ -49,3 +49,38 @@ test "a plan's JSON has the form that README.md shows" {
       `"D\"\n":{"instruction":{"from":"D\"\n","to":"HQ","amount":10},"reason":"below_minimum"}}}`,
     ].join("")
 }
+
+test "the plan of a pool with no participants is written with empty parts, and reads back" {
+  plan = headquarters(-7).sweep()
+  saved = json.encode(plan)
+  expect saved == `{"instructions":[],"balances":{"HQ":-7},"held_back":{}}`
+  expect json.decode<Plan>(saved) == plan
+}
+
+// Its balances aren't those that its instruction would leave.
+const edited_plan =
+  `{"instructions":[{"from":"A","to":"HQ","amount":5}],"balances":{"HQ":1},"held_back":{}}`
+
+fn read_with(part: Str, replacement: Str) -> Plan? {
+  json.try_decode<Plan>(edited_plan.replace(part, replacement))
+}
+
+fn holding(reason: Str) -> Text {
+  `{"B":{"instruction":{"from":"B","to":"HQ","amount":1},"reason":"` + reason + `"}}`
+}
+
+test "reading a plan from JSON checks only its form" {
+  plan = json.decode<Plan>(edited_plan)
+  expect plan.instructions == [pay(5, "A", "HQ")] and plan.balances.values() == [1]
+}
+
+test "a saved plan isn't read if an amount isn't an Int, or a part is missing" {
+  expect read_with("5", "9223372036854775807") is not none
+  expect read_with("5", each("5.5", "9223372036854775808")) is none
+  expect read_with(`,"held_back":{}`, "") is none
+}
+
+test "a saved plan isn't read if it has an unknown reason" {
+  expect read_with(`{}`, holding("blocked_pair")) is not none
+  expect read_with(`{}`, holding("approved")) is none
+}

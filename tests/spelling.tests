@@ -78,6 +78,19 @@ test "extra words, punctuation and the case of an accented letter make another e
   expect plan.balances["HQ"] == 1_060
 }
 
+test "a byte order mark or a no-break space makes another entity, even in a company code" {
+  var pool = headquarters()
+  pool.block("HQ", "T")
+  pool.add("A", zeroed(900, "\u{feff}T"))
+  pool.add("B", zeroed(70, "T\u{a0}"))
+  pool.add("C", zeroed(5, " t"))
+
+  plan = pool.sweep()
+  expect plan.instructions == [pay(900, "A", "HQ"), pay(70, "B", "HQ")]
+  expect plan.held_back.values() == [held(5, "C", "HQ", :blocked_pair)]
+  expect plan.balances["HQ"] == 1_970
+}
+
 test "a pair may spell one entity in two ways, but ids are compared exactly" {
   var pool = headquarters(entity: "Acme Holdings")
   pool.block("Acme Holdings", "ACME HOLDINGS")

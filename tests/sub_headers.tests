@@ -102,6 +102,17 @@ test "a blocked sub-header that its children leave at its target isn't listed" {
   expect plan.held_back.is_empty() and plan.balances["DE"] == 0
 }
 
+test "a blocked sub-header funds a child of another entity, and nothing is held back" {
+  var pool = headquarters()
+  pool.block("TRUST", "HQ")
+  open(edit pool, "TRUST", 900)
+  open(edit pool, "OPS", -900, under: "TRUST")
+
+  plan = pool.sweep()
+  expect plan.instructions == [pay(900, "TRUST", "OPS")]
+  expect plan.held_back.is_empty() and plan.balances["HQ"] == 1_000
+}
+
 test "a blocked sub-header that its children overdraw is named, though it started in credit" {
   pool = blocked_germany(sales: 200)
   expect pool.sweep() fails :overdrawn(["DE"])
@@ -175,6 +186,18 @@ test "a block above comes before a low target, though the account above doesn't 
 
   lifted = pool.sweep_with_opt_out(allow_blocked_pairs)
   expect lifted.held_back["A"].reason == :target_below_zero
+}
+
+test "an entity that's paired with itself is blocked with its own account further above" {
+  var pool = headquarters()
+  pool.block("E", "E")
+  pool.add("DE", zeroed(5, "E"))
+  open(edit pool, "MID", 7, under: "DE")
+  pool.add("A", zeroed(30, "e"), parent: "MID")
+
+  plan = pool.sweep()
+  expect plan.instructions == [pay(7, "MID", "DE"), pay(12, "DE", "HQ")]
+  expect plan.held_back.values() == [held(30, "A", "MID", :blocked_above("DE"))]
 }
 
 test "a block reaches from level 10 to the header" {
