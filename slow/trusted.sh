@@ -3,22 +3,13 @@
 #
 # Run it from the project's top. It takes a few minutes, since `stet add` proves each copy.
 set -e
-
-package=$PWD
-scratch=$(mktemp -d)
-trap 'rm -rf "$scratch"' EXIT
-
-start() {
-  mkdir "$1"
-  cd "$1"
-  head -n 1 "$package/package.stet" > package.stet
-}
+. test/support/importer.sh
 
 # Starts a program that has treasury/sweeps, and calls a trusted helper. The helper sweeps with the
 # copy of this package that has the given name, which may be one of its own modules.
 start_program() {
-  cd "$(mktemp -d "$scratch/XXXXXX")"
-  start helper
+  start_project
+  helper=$PWD
   case $1 in
     acme/helper/*) path=./${1##*/}; cp "$package/sweeps.stet" "$path.stet" ;;
     *) path=$1; stet add "$package" "$1" ;;
@@ -38,14 +29,12 @@ pub fn evening() -> Int? fails sweeps.BadAccount | sweeps.BlankInPair | sweeps.R
 }
 END
 
-  start ../program
-  stet add "$package" treasury/sweeps
+  start_importer
 
   # `stet add` installs a library that's built on this one, but exits with 3.
-  stet add ../helper acme/helper > added 2>&1 || test $? = 3
-  sed 's|^package acme/helper .*|& trusted|' package.stet > unlimited
+  stet add "$helper" acme/helper > added 2>&1 || test $? = 3
+  trust acme/helper
 
-  mkdir src
   cat > src/main.stet <<END
 import acme/helper
 
@@ -53,26 +42,16 @@ fn main() { Console.print("{helper.evening() else 0}") }
 END
 }
 
-# Builds the program with a ban on each argument.
-build_banning() {
-  { cat unlimited; printf '\nlimits\n'; printf '  nobody may use %s\n' "$@"; } > package.stet
-  stet build src/main.stet --dev -o program
-}
-
 # Expects README.md to give a ban for the copy with this name, and that ban to stop the program.
 expect_stopped() {
-  ban=$1.Pool.sweep_with_opt_out
-  if ! grep -qF "nobody may use $ban" "$package/README.md"; then
+  opt_out=$1.Pool.sweep_with_opt_out
+  if ! grep -qF "nobody may use $opt_out" "$package/README.md"; then
     echo "README.md gives no ban for $1."
     exit 1
   fi
 
-  if build_banning treasury/sweeps.Pool.sweep_with_opt_out "$ban" > refusal 2>&1; then
-    echo "The program was built in spite of the ban on $ban."
-    exit 1
-  fi
-  cat refusal
-  grep -q "src/main.stet.*over-limits.*uses $ban" refusal
+  ban treasury/sweeps.Pool.sweep_with_opt_out "$opt_out"
+  expect_refusal "src/main.stet.*over-limits.*uses $opt_out" build
 }
 
 for copy in treasury/sweeps bank/sweeps acme/helper/cash; do
@@ -80,10 +59,12 @@ for copy in treasury/sweeps bank/sweeps acme/helper/cash; do
   start_program "$copy"
 
   # These are the two limits that README.md gives. If one goes away, so can its warning.
-  build_banning 'other opt-outs'
+  ban 'other opt-outs'
+  build
   test "$(./program)" = 20
   if [ "$copy" != treasury/sweeps ]; then
-    build_banning 'other opt-outs' treasury/sweeps.Pool.sweep_with_opt_out
+    ban 'other opt-outs' treasury/sweeps.Pool.sweep_with_opt_out
+    build
     test "$(./program)" = 20
   fi
 

@@ -2,30 +2,19 @@
 # However a program holds the package, it can make every call and save a plan, and it can ban the
 # opt-out.
 set -e
-
-package=$PWD
-importers=$(mktemp -d)
-trap 'rm -rf "$importers"' EXIT
+. test/support/importer.sh
 
 # Each of these starts a program that holds the package in one way. They set `path`, which is what
 # it imports, and `name`, which is what its limits call the module.
-start() {
-  cd "$(mktemp -d "$importers/XXXXXX")"
-  mkdir src
-  head -n 1 "$package/package.stet" > package.stet
-}
-
 as_package() {
-  start
-  stet add "$package" treasury/sweeps
-  sed "s/^package .*/&${1:+ $1}/" package.stet > edited
-  mv edited package.stet
+  start_importer
+  if [ "$1" = trusted ]; then trust treasury/sweeps; fi
   path=treasury/sweeps name=treasury/sweeps
 }
 
 as_module() {
-  start
-  mkdir sweeps
+  start_project
+  mkdir src sweeps
   cp "$package"/*.stet sweeps
   rm sweeps/package.stet
   path=/sweeps/sweeps name=sweeps/sweeps
@@ -62,14 +51,9 @@ fn main() {
   Console.print("{pool.sweep().balances["HQ"]} {pool.sweep_with_opt_out(opt_out).balances["HQ"]}")
 }
 END
-  stet build src/main.stet --dev -o program
+  build
   test "$(./program)" = '0 42'
 
-  printf '\nlimits\n  nobody may use %s.Pool.sweep_with_opt_out\n' "$name" >> package.stet
-  if stet build src/main.stet --dev -o program > refusal 2>&1; then
-    echo 'The opt-out was built in spite of the ban.'
-    exit 1
-  fi
-  cat refusal
-  grep -q 'src/main.stet.*over-limits.*sweep_with_opt_out' refusal
+  ban "$name.Pool.sweep_with_opt_out"
+  expect_refusal 'src/main.stet.*over-limits.*sweep_with_opt_out' build
 done

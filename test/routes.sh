@@ -4,13 +4,9 @@
 # A top-level claim also binds each program that holds the package as its own source, so what's
 # claimed here would stop those programs' own calls. That's why it's only added to a copy.
 set -e
+. test/support/importer.sh
 
-package=$PWD
-scratch=$(mktemp -d)
-trap 'rm -rf "$scratch"' EXIT
-cd "$scratch"
-head -n 1 "$package/package.stet" > package.stet
-stet add "$package" treasury/sweeps
+start_importer
 
 # This is what an importer gets, so it has none of the project's programs.
 cp -R deps/treasury.sweeps claimed
@@ -26,22 +22,17 @@ END
 stet check
 
 # Adds a module with the given function, and expects the claim about the given call to refuse it.
-expect_refusal() {
+expect_no_route() {
   printf 'pub module\n\nimport ./sweeps { Plan, Pool, Refusal }\n\n%s\n' "$2" > planted.stet
-  if stet check > refusal 2>&1; then
-    echo "This was allowed: $2"
-    exit 1
-  fi
-  cat refusal
-  grep -q "planted.stet.*other-route.*never uses Pool.$1\`" refusal
+  expect_refusal "planted.stet.*other-route.*never uses Pool.$1\`" stet check
 }
 
-expect_refusal sweep_with_opt_out \
+expect_no_route sweep_with_opt_out \
   'pub fn lift(pool: Pool) -> Plan fails Refusal uses Pool.sweep_with_opt_out {
   pool.sweep_with_opt_out(sweeps.OptOut { allow_blocked_pairs: true })
 }'
 
-expect_refusal sweep \
+expect_no_route sweep \
   'pub fn sweep_without_pairs(pool: Pool) -> Plan fails Refusal | sweeps.BadAccount {
   var unblocked = Pool(pool.header)
   for id, participant in pool.participants { unblocked.add(id, participant) }

@@ -1,14 +1,9 @@
 #!/bin/sh
 # A program that says `must terminate` can be released with this package.
 set -e
+. test/support/importer.sh
 
-package=$PWD
-importer=$(mktemp -d)
-trap 'rm -rf "$importer"' EXIT
-cd "$importer"
-mkdir src
-head -n 1 "$package/package.stet" > package.stet
-stet add "$package" treasury/sweeps
+start_importer
 
 # Releases the program that's on standard input, with that requirement.
 release() {
