@@ -1,12 +1,7 @@
 // Sweeps a million accounts over ten levels, with a minimum that each one's own excess is below.
 // Half of them are in branches that are short of cash, so the planner needs its second pass.
-import sweeps { AccountId, Entity, Header, Participant, Pool }
-
-const level_size = 100_000
-
-fn id_at(level: Int, n: Int) -> AccountId {
-  if level == 0 { "HQ" } else { AccountId("account {level} {n}") }
-}
+import sweeps { Entity, Header, Participant, Pool }
+import ./support/levels { add_ten_levels, level_size, scattering_stride }
 
 fn main() {
   var pool = Pool(Header { id: "HQ", entity: "Parent", balance: 0 })
@@ -17,19 +12,11 @@ fn main() {
 
   // Each account has one child, and n stays odd or even all the way down. An even account at level
   // 1 is blocked with the header, and needs all that the nine below it hold.
-  for level in 1..=10 {
-    for n in 0..level_size {
-      is_short = level == 1 and n % 2 == 0
-      entity = Entity("ENTITY {if is_short { n } else { n | 1 }}".pad_end(35))
-      participant = Participant {
-        entity,
-        balance: if is_short { -90 } else { 10 },
-        rule: :zero_balance,
-      }
-
-      pool.add(id_at(level, n), participant, parent: id_at(level - 1, n * 7_919 % level_size))
-    }
-  }
+  add_ten_levels(edit pool, scattering_stride, (level, n) => {
+    is_short = level == 1 and n % 2 == 0
+    entity = Entity("ENTITY {if is_short { n } else { n | 1 }}".pad_end(35))
+    Participant { entity, balance: if is_short { -90 } else { 10 }, rule: :zero_balance }
+  })
 
   plan = pool.sweep()
   half = level_size / 2

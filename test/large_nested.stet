@@ -1,12 +1,7 @@
 // Sweeps a million accounts over ten levels against 100,000 blocked pairs. Every entity is on the
 // list, so each account is tested against all those above it, and parents are scattered in memory.
-import sweeps { AccountId, Entity, Header, Participant, Pool }
-
-const level_size = 100_000
-
-fn id_at(level: Int, n: Int) -> AccountId {
-  if level == 0 { "HQ" } else { AccountId("account {level} {n}") }
-}
+import sweeps { Entity, Header, Participant, Pool }
+import ./support/levels { add_ten_levels, level_size, scattering_stride }
 
 fn main() {
   var pool = Pool(Header { id: "HQ", entity: "Parent", balance: 0 })
@@ -16,13 +11,10 @@ fn main() {
 
   // Each account has one child. Only at level 10 are half of the entities blocked with the
   // header's.
-  for level in 1..=10 {
-    for n in 0..level_size {
-      entity = Entity("ENTITY {if level == 10 { n } else { n | 1 }}".pad_end(35))
-      participant = Participant { entity, balance: 350, rule: :threshold(100) }
-      pool.add(id_at(level, n), participant, parent: id_at(level - 1, n * 7_919 % level_size))
-    }
-  }
+  add_ten_levels(edit pool, scattering_stride, (level, n) => {
+    entity = Entity("ENTITY {if level == 10 { n } else { n | 1 }}".pad_end(35))
+    Participant { entity, balance: 350, rule: :threshold(100) }
+  })
 
   plan = pool.sweep()
   held_count = level_size / 2
