@@ -9,6 +9,9 @@ must terminate
 import json { Json }
 import maps
 
+// The code that works out a plan.
+part planner/plan, planner/worksheet, planner/bars, planner/names
+
 // An importer's ban only sees its own calls of `sweep_with_opt_out`. So nothing else that it can
 // call may lead to the planner, which lifts whatever it's told to, except `sweep`, which is proved
 // to lift nothing. test/routes.sh has the claims about what may lead to those two.
@@ -285,520 +288,6 @@ pub restricted fn Pool.sweep_with_opt_out(self, opt_out: OptOut) -> Plan fails R
   claim if fails :overdrawn(ids) { start_negative_or_have_children(self, ids) }
 
   @build_plan(opt_out)
-}
-
-fn Pool.build_plan(self, opt_out: OptOut) -> Plan fails Refusal {
-  claim if succeeds { conserves_total(self, result) }
-  claim if succeeds and not opt_out.allow_negative { leaves_no_participant_negative(self, result) }
-  claim if succeeds and not opt_out.allow_negative { never_overdraws(self, result) }
-  claim if succeeds and not opt_out.allow_blocked_pairs { joins_no_blocked_pair(self, result) }
-  claim if succeeds and not opt_out.allow_blocked_pairs {
-    sweeps_nothing_blocked_above(self, result)
-  }
-
-  claim if succeeds { follows_the_rules(self, opt_out, result) }
-  claim succeeds == can_be_swept(self, opt_out)
-  claim if fails refusal { explains_refusal(self, opt_out, refusal) }
-  claim if fails :overdrawn(ids) { start_negative_or_have_children(self, ids) }
-
-  sheet = @worksheet(opt_out)
-  if not opt_out.allow_negative {
-    overdrawn = @overdrawn_accounts(sheet)
-    proof childless_overdrafts_start_negative(self, opt_out, overdrawn)
-    if not overdrawn.is_empty() { fail :overdrawn(overdrawn) }
-  }
-
-  if sheet.excesses[..sheet.links.size].any(excess => excess.abs() > Int.max_value()) {
-    fail :header_out_of_range
-  }
-
-  balances = @balances(sheet) else fail :header_out_of_range
-  plan = Plan { instructions: @instructions(sheet), balances, held_back: @held_back(sheet) }
-  proof due_plan_keeps_the_total(self, opt_out, plan)
-  proof due_plan_follows_the_rules(self, opt_out, plan)
-  proof due_plan_never_overdraws(self, opt_out, plan)
-  proof due_plan_crosses_no_block(self, opt_out, plan)
-  plan
-}
-
-// What each part of the plan is read from. The lists go by position, and only `excesses` has an
-// item for the header.
-type Worksheet {
-  links: List<Link>,
-  reasons: List<Reason?>,
-  excesses: List<i128>,
-  opt_out: ProofOnly<OptOut>,
-}
-
-fn Pool.worksheet(self, opt_out: OptOut) -> Worksheet {
-  claim is_worked_out(self, result) and result.opt_out == opt_out
-
-  links = @links()
-  bars = @bars(links, opt_out)
-  var excesses = @excesses(links, bars, opt_out, collects_all: false)
-
-  // A sub-header that's short is worked out again, with the small payments that help it.
-  var are_collecting = @short_sub_headers(bars, excesses, opt_out)
-  if are_collecting.has(true) {
-    collected = @excesses(links, bars, opt_out, collects_all: true)
-
-    // Parents come first, so each account knows whether its parent collects.
-    for at, link in links {
-      invariant are_collecting.size == links.size and excesses.size == links.size + 1
-      invariant every i in 0..at {
-        are_collecting[i] == is_collecting(self, opt_out, account_at(self, i))
-      }
-
-      // The accounts that aren't done yet still say just whether they're short.
-      invariant every i in at..links.size {
-        are_collecting[i] == is_short_sub_header(self, opt_out, account_at(self, i))
-      }
-
-      invariant every i, excess in excesses {
-        excess == excess_if(self, opt_out, i < at and are_collecting[i], account_at(self, i))
-          and magnitude(excess) <= excess_limit()
-      }
-
-      // An account that has no sweep paid either way would only keep what it collected.
-      if bars[at] is none and link.parent < links.size and are_collecting[link.parent] {
-        are_collecting[at] = @is_paid(at, collected[at], opt_out, collects_all: true)
-          or @is_paid(at, excesses[at], opt_out, collects_all: false)
-      }
-
-      if are_collecting[at] { excesses[at] = collected[at] }
-    }
-  }
-
-  prove every i in 0..links.size {
-    are_collecting[i] == is_collecting(self, opt_out, account_at(self, i))
-  }
-
-  prove are_due_excesses(self, opt_out, excesses)
-
-  var reasons = bars
-  for at in 0..links.size {
-    // The accounts that are done have their final reason, and the rest still have just their bar.
-    invariant every i in 0..at { reasons[i] == due_reason(self, opt_out, account_at(self, i)) }
-    invariant every i in at..links.size {
-      reasons[i] == due_bar(self, opt_out, account_at(self, i))
-    }
-
-    if reasons[at] is none and @is_too_small(at, excesses[at], opt_out, are_collecting[at]) {
-      reasons[at] = :below_minimum
-    }
-  }
-
-  Worksheet { links, reasons, excesses, opt_out: proof_only(opt_out) }
-}
-
-// The planner knows each participant by its position in the order that they were added. The header
-// takes the position after the last.
-fn Pool.id_at(self, at: Int) -> read AccountId {
-  proved require 0 <= at <= @participants.size
-
-  if at == @participants.size { @header.id } else { @participants.key_at(at) }
-}
-
-// A participant's `Place`, with its parent's position for the id.
-type Link { parent: Int, level: Int }
-
-fn Pool.links(self) -> List<Link> {
-  claim are_links(self, result)
-
-  var links = List.filled(@participants.size, Link { parent: @participants.size, level: 1 })
-  for id, place in @nested {
-    invariant links.size == @participants.size
-    invariant every i, link in links {
-      key = account_at(self, i)
-      if @nested.has(key) and not _rest.has(key) {
-        is_link(self, i, link)
-      } else {
-        link == Link { parent: @participants.size, level: 1 }
-      }
-    }
-
-    at = @participants.position(id) else never
-    parent = @participants.position(place.parent) else never
-    links[at] = Link { parent, level: place.level }
-  }
-
-  links
-}
-
-// A bar is a reason to hold back a participant's sweep whatever its amount.
-fn Pool.bars(self, links: [Link], opt_out: OptOut) -> List<Reason?> {
-  proved require are_links(self, links)
-  claim are_due_bars(self, opt_out, result)
-
-  var reasons: List<Reason?> = if opt_out.allow_blocked_pairs {
-    List.filled(links.size, none)
-  } else {
-    @blocks(links)
-  }
-
-  for at in 0..links.size {
-    invariant reasons.size == links.size
-    invariant every i in 0..at { reasons[i] == due_bar(self, opt_out, account_at(self, i)) }
-    invariant every i in at..links.size {
-      reasons[i]
-        == if opt_out.allow_blocked_pairs { none } else { due_block(self, account_at(self, i)) }
-    }
-
-    is_too_low = not opt_out.allow_negative and @participants.value_at(at).rule.target() < 0
-    if is_too_low and reasons[at] is none { reasons[at] = :target_below_zero }
-  }
-
-  reasons
-}
-
-// How the list blocks each participant, if it does.
-fn Pool.blocks(self, links: [Link]) -> List<Reason?> {
-  proved require are_links(self, links)
-  claim result.size == links.size
-  claim every at, reason in result { reason == due_block(self, account_at(self, at)) }
-
-  blocklist = Blocklist(self)
-  var numbers = @participants.map((_, participant) => blocklist.number_of(participant.entity))
-  numbers.push(blocklist.number_of(@header.entity))
-  List.filled_by(links.size, at => {
-    above = try @nearest_block(at, links, numbers, blocklist)
-    if above == links[at].parent { Reason.blocked_pair } else { :blocked_above(@id_at(above)) }
-  })
-}
-
-// The position of the nearest account above this one whose entity is blocked with its own.
-fn Pool.nearest_block(self, at: Int, links: [Link], numbers: [Int?], blocklist: Blocklist) -> Int? {
-  proved require are_links(self, links), 0 <= at < links.size, numbers.size == links.size + 1
-  proved require every i, number in numbers {
-    blocklist.has(numbers[at], number)
-      == are_blocked(self, account_at(self, at), account_at(self, i))
-  }
-
-  spec id = account_at(self, at)
-  claim match result {
-    some(above) =>
-      0 <= above <= links.size and blocker_above(self, id, id) == account_at(self, above)
-    none => blocker_above(self, id, id) is none
-  }
-
-  if numbers[at] is none { return none }
-
-  // An importer's release can see that a counted loop ends, without this package's claims.
-  var above = at
-  for step in 0..links[at].level {
-    invariant level_of(self, account_at(self, above)) == links[at].level - step
-    invariant blocker_above(self, id, id) == blocker_above(self, id, account_at(self, above))
-
-    above = links[above].parent
-    if blocklist.has(numbers[at], numbers[above]) { return above }
-  }
-
-  none
-}
-
-// What each account holds over its target once its children's sweeps are paid. A shortfall is
-// negative. The header has no target, so the last of these is its final balance.
-//
-// They're wide, so that the order of the accounts can't decide whether one fits.
-fn Pool.excesses(
-  self,
-  links: [Link],
-  bars: [Reason?],
-  opt_out: OptOut,
-  collects_all: Bool,
-) -> List<i128> {
-  proved require are_links(self, links), are_due_bars(self, opt_out, bars)
-  claim are_excesses_if(self, opt_out, collects_all, result)
-
-  var excesses = @participants.map((_, participant) => participant.excess())
-  excesses.push(@header.balance)
-  proof sum_bounds(excesses[..links.size], excess => magnitude(excess), 0, 1 << 63)
-
-  // Children come after their parent, so each account is settled by the time that it's reached.
-  for at in reverse 0..links.size {
-    invariant excesses.size == links.size + 1
-    invariant every i, excess in excesses {
-      id = account_at(self, i)
-      excess
-        == opening_balance(self, id)
-          - target_of(self, id)
-          + paid_to_if(self, opt_out, collects_all, id, @participants.keys()[at..])
-    }
-
-    // Settling an account only moves its excess, so none can grow past what they all started with.
-    invariant excesses[..at].sum(excess => magnitude(excess)) + magnitude(excesses[links.size])
-      <= excess_limit()
-    invariant every excess in excesses { magnitude(excess) <= excess_limit() }
-
-    proof children_come_later(self, opt_out, collects_all, at)
-    prove excesses[at] == excess_if(self, opt_out, collects_all, account_at(self, at))
-    prove @participants.keys()[at..] == [account_at(self, at)] + @participants.keys()[at + 1..]
-    prove every i in 0..at {
-      magnitude(excesses[i]) <= excesses[..at].sum(excess => magnitude(excess))
-    }
-
-    if bars[at] is none and not @is_too_small(at, excesses[at], opt_out, collects_all) {
-      excesses[links[at].parent] += excesses[at]
-    }
-  }
-
-  prove every i in 0..links.size + 1 {
-    paid_to_if(self, opt_out, collects_all, account_at(self, i), @participants.keys())
-      == from_children_if(self, opt_out, collects_all, account_at(self, i))
-  } by {
-    from_children_if_is_a_sum(self, opt_out, collects_all, account_at(self, i))
-  }
-
-  excesses
-}
-
-// Whether a participant that has no bar gets an instruction for this excess.
-fn Pool.is_paid(self, at: Int, excess: i128, opt_out: OptOut, collects_all: Bool) -> Bool {
-  proved require 0 <= at < @participants.size, magnitude(excess) <= excess_limit()
-
-  excess != 0 and not @is_too_small(at, excess, opt_out, collects_all)
-}
-
-// Whether the minimum holds back a participant's sweep of this excess. It's only there to save
-// fees, so it gives way where the account would end negative against the default. With
-// `collects_all`, it gives way for every payment to a parent too.
-fn Pool.is_too_small(self, at: Int, excess: i128, opt_out: OptOut, collects_all: Bool) -> Bool {
-  proved require 0 <= at < @participants.size, magnitude(excess) <= excess_limit()
-  claim result == is_skipped(self, opt_out, collects_all, account_at(self, at), excess)
-
-  0 < excess.abs() < @minimum_transfer
-    and not @is_left_overdrawn(at, excess, opt_out)
-    and not (collects_all and excess > 0)
-}
-
-// Whether keeping this excess would leave a participant negative, against the default.
-fn Pool.is_left_overdrawn(self, at: Int, excess: i128, opt_out: OptOut) -> Bool {
-  proved require 0 <= at < @participants.size, magnitude(excess) <= excess_limit()
-
-  not opt_out.allow_negative and @participants.value_at(at).rule.target() + excess < 0
-}
-
-// Whether each participant is short of cash. Nothing can fund one with a bar from above, so it's
-// short if these excesses leave it overdrawn.
-fn Pool.short_sub_headers(self, bars: [Reason?], excesses: [i128], opt_out: OptOut) -> List<Bool> {
-  proved require are_due_bars(self, opt_out, bars), are_excesses_if(self, opt_out, false, excesses)
-  claim result.size == bars.size
-  claim every at, is_short in result {
-    is_short == is_short_sub_header(self, opt_out, account_at(self, at))
-  }
-
-  List.filled_by(
-    bars.size,
-    at => bars[at] is not none and @is_left_overdrawn(at, excesses[at], opt_out),
-  )
-}
-
-fn Pool.overdrawn_accounts(self, sheet: Worksheet) -> List<AccountId> {
-  proved require is_worked_out(self, sheet)
-  claim result == @participants.keys().filter(id => would_end_negative(self, sheet.opt_out, id))
-
-  var overdrawn = List<AccountId>()
-  for at, reason in sheet.reasons {
-    invariant overdrawn
-      == @participants.keys()[..at].filter(id => would_end_negative(self, sheet.opt_out, id))
-
-    if final_balance(@participants.value_at(at), reason, sheet.excesses[at]) < 0 {
-      overdrawn.push(@participants.key_at(at))
-    }
-  }
-
-  overdrawn
-}
-
-// A participant whose sweep is held back keeps its excess.
-fn final_balance(participant: Participant, reason: Reason?, excess: i128) -> i128 {
-  proved require magnitude(excess) <= excess_limit()
-
-  participant.rule.target() + if reason is none { 0 } else { excess }
-}
-
-// It's none if a balance doesn't fit.
-fn Pool.balances(self, sheet: Worksheet) -> Map<AccountId, Int>? {
-  proved require is_worked_out(self, sheet)
-  claim if result is some(balances) { are_due_balances(self, sheet.opt_out, balances) }
-  claim (result is not none)
-    == (fits(due_balance(self, sheet.opt_out, @header.id))
-      and every id, _ in @participants { fits(due_balance(self, sheet.opt_out, id)) })
-
-  var balances = Map<AccountId, Int>()
-  balances.reserve(sheet.excesses.size)
-  for at, reason in sheet.reasons {
-    invariant balances.keys() == @participants.keys()[..at]
-    invariant every id, balance in balances { balance == due_balance(self, sheet.opt_out, id) }
-    invariant every i in 0..at { fits(due_balance(self, sheet.opt_out, account_at(self, i))) }
-
-    balance = final_balance(@participants.value_at(at), reason, sheet.excesses[at])
-    balances[@participants.key_at(at)] = try Int.of(balance)
-  }
-
-  balances[@header.id] = try Int.of(sheet.excesses[sheet.reasons.size])
-  balances
-}
-
-fn Pool.held_back(self, sheet: Worksheet) -> Map<AccountId, HeldBack> {
-  proved require is_worked_out(self, sheet), every_sweep_fits(sheet)
-  claim are_due_holds(self, sheet.opt_out, result)
-
-  var held_back = Map<AccountId, HeldBack>()
-  for at, link in sheet.links {
-    invariant every id, held in held_back {
-      @participants.has(id)
-        and due_reason(self, sheet.opt_out, id) == held.reason
-        and is_sweep_of(self, held.instruction, id, due_excess(self, sheet.opt_out, id))
-    }
-
-    invariant every i in 0..at {
-      held_back.has(account_at(self, i)) or sheet.excesses[i] == 0 or sheet.reasons[i] is none
-    }
-
-    if sheet.excesses[at] != 0 and sheet.reasons[at] is some(reason) {
-      instruction = @instruction(at, link, Int(sheet.excesses[at]))
-      held_back[@participants.key_at(at)] = HeldBack { instruction, reason }
-    }
-  }
-
-  held_back
-}
-
-fn Pool.instructions(self, sheet: Worksheet) -> List<Instruction> {
-  proved require is_worked_out(self, sheet), every_sweep_fits(sheet)
-  claim are_due_instructions(self, sheet.opt_out, result)
-  claim are_in_paying_order(self, result)
-
-  rounds = List.filled_by(
-    sheet.links.size,
-    at => round_of(sheet.links[at], sheet.reasons[at], sheet.excesses[at]),
-  )
-  prove every at, own_round in rounds {
-    if due_payment(self, sheet.opt_out, account_at(self, at)) == 0 {
-      own_round is none
-    } else {
-      own_round is some(number)
-        and number == due_round(self, sheet.opt_out, account_at(self, at))
-        and number <= 10
-    }
-  }
-
-  var instructions = List<Instruction>()
-  for round in 0..deepest_level + 1 {
-    // Each round starts with all the earlier ones paid.
-    invariant are_paid_up_to(self, sheet.opt_out, instructions, round, 0)
-
-    for at, own_round in rounds {
-      invariant are_paid_up_to(self, sheet.opt_out, instructions, round, at)
-
-      spec before = instructions
-      if own_round == u8(round) {
-        instruction = @instruction(at, sheet.links[at], Int(sheet.excesses[at]))
-        proof one_more_paid(self, sheet.opt_out, before, round, at, instruction)
-        instructions.push(instruction)
-      } else {
-        proof none_more_paid(self, sheet.opt_out, before, round, at)
-      }
-    }
-  }
-
-  instructions
-}
-
-// When a sweep is paid, if it is. Each level pays its parents in a round of its own, from the
-// deepest, and then one more round funds every level.
-fn round_of(link: Link, reason: Reason?, excess: i128) -> u8? {
-  proved require 1 <= link.level <= deepest_level
-
-  if excess == 0 or reason is not none { return none }
-  u8(if excess > 0 { deepest_level - link.level } else { deepest_level })
-}
-
-fn Pool.instruction(self, at: Int, link: Link, excess: Int) -> Instruction {
-  proved require 0 <= at < @participants.size, is_link(self, at, link)
-  proved require excess != 0, excess != Int.min_value()
-  claim is_sweep_of(self, result, account_at(self, at), excess)
-
-  if excess > 0 {
-    Instruction { from: @id_at(at), to: @id_at(link.parent), amount: excess }
-  } else {
-    Instruction { from: @id_at(link.parent), to: @id_at(at), amount: -excess }
-  }
-}
-
-// The blocked pairs, with a number for each entity that they name. An account's entity is then read
-// once, however many others it's tested against.
-type Blocklist { numbers: Map<EntityKey, Int>, pairs: Set<(Int, Int)> }
-
-fn Blocklist.new(pool: Pool) -> Blocklist {
-  claim every first: Entity, second: Entity {
-    result.has(result.numbers.get(key_of(first)), result.numbers.get(key_of(second)))
-      == is_listed(pool, first, second)
-  }
-
-  var numbers = Map<EntityKey, Int>(), pairs = Set<(Int, Int)>()
-  for (first, second) in pool.blocked_pairs {
-    invariant every _, number in numbers { 0 <= number < numbers.size }
-    invariant every one, number in numbers {
-      every other, other_number in numbers { (one == other) == (number == other_number) }
-    }
-
-    invariant every pair in pairs { pair.0 < numbers.size and pair.1 < numbers.size }
-    invariant every one: EntityKey, other: EntityKey {
-      (numbers.get(one) is some(a)
-          and numbers.get(other) is some(b)
-          and pairs.has((min(a, b), max(a, b))))
-        == any pair in pool.blocked_pairs {
-          ends = (key_of(pair.0), key_of(pair.1))
-          not _rest.has(pair) and (ends == (one, other) or ends == (other, one))
-        }
-    }
-
-    first_number = numbers.get_or_insert(first.key(), numbers.size)
-    second_number = numbers.get_or_insert(second.key(), numbers.size)
-    pairs.add((min(first_number, second_number), max(first_number, second_number)))
-  }
-
-  Blocklist { numbers, pairs }
-}
-
-// It's none for an entity that no pair names.
-fn Blocklist.number_of(self, entity: Entity) -> Int? { @numbers.get(entity.key()) }
-
-fn Blocklist.has(self, first: Int?, second: Int?) -> Bool {
-  first is some(one) and second is some(other) and @pairs.has((min(one, other), max(one, other)))
-}
-
-// What every spelling of one entity has in common.
-type EntityKey { bytes: List<u8> }
-
-fn Entity.key(self) -> EntityKey {
-  claim result == key_of(self)
-
-  kept = Text(self).bytes.filter(byte => not is_spacing(byte))
-  EntityKey { bytes: kept.lower_ascii() }
-}
-
-fn Entity.is_blank(self) -> Bool { Text(self).bytes.all(byte => is_spacing(byte)) }
-
-// This isn't `is_space`, which would take a form feed too.
-fn is_spacing(byte: u8) -> Bool { byte is ' ' | '\t' | '\r' | '\n' }
-
-fn Rule.target(self) -> Int {
-  match self {
-    :zero_balance => 0
-    :threshold(target) => target
-  }
-}
-
-// What the participant holds over its target. A shortfall is negative.
-fn Participant.excess(self) -> i128 { i128(@balance) - @rule.target() }
-
-fn Participant.sweep_fits(self) -> Bool {
-  claim result == (-Int.max_value() <= @balance - wanted_balance(self) <= Int.max_value())
-
-  @excess().abs() <= Int.max_value()
 }
 
 // The claims above are written in these terms. They restate the rules, and share no code with what

@@ -11,7 +11,7 @@ start_program() {
   start_project
   helper=$PWD
   case $1 in
-    acme/helper/*) path=./${1##*/}; cp "$package/sweeps.stet" "$path.stet" ;;
+    acme/helper/*) path=./${1##*/}; copy_source .; stet rename sweeps.stet "$path.stet" ;;
     *) path=$1; stet add "$package" "$1" ;;
   esac
 

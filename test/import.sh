@@ -14,9 +14,8 @@ as_package() {
 
 as_module() {
   start_project
-  mkdir src sweeps
-  cp "$package"/*.stet sweeps
-  rm sweeps/package.stet
+  mkdir src
+  copy_source sweeps
   path=/sweeps/sweeps name=sweeps/sweeps
 }
 

@@ -17,6 +17,12 @@ start_importer() {
   stet add "$package" treasury/sweeps
 }
 
+# Copies the package's source into the given folder, to be a module there.
+copy_source() {
+  mkdir -p "$1"
+  for name in sweeps.stet planner; do cp -R "$package/$name" "$1"; done
+}
+
 # Marks the package with this name as trusted.
 trust() {
   sed "s|^package $1 .*|& trusted|" package.stet > edited
