@@ -12,6 +12,9 @@ import maps
 // The code that works out a plan.
 part planner/plan, planner/worksheet, planner/bars, planner/names
 
+// The terms that the claims are written in.
+part spec/promises, spec/due_plan, spec/due_sweeps, spec/accounts, spec/planner
+
 // An importer's ban only sees its own calls of `sweep_with_opt_out`. So nothing else that it can
 // call may lead to the planner, which lifts whatever it's told to, except `sweep`, which is proved
 // to lift nothing. test/routes.sh has the claims about what may lead to those two.
@@ -290,616 +293,6 @@ pub restricted fn Pool.sweep_with_opt_out(self, opt_out: OptOut) -> Plan fails R
   @build_plan(opt_out)
 }
 
-// The claims above are written in these terms. They restate the rules, and share no code with what
-// they check.
-
-pub spec fn conserves_total(pool: Pool, plan: Plan) -> Bool {
-  maps.sum(plan.balances, balance => balance)
-    == pool.header.balance + maps.sum(pool.participants, participant => participant.balance)
-}
-
-// What holds of every plan, whatever is lifted.
-pub spec fn follows_the_rules(pool: Pool, opt_out: OptOut, plan: Plan) -> Bool {
-  is_due_plan(pool, opt_out, plan)
-    and reaches_targets(pool, plan)
-    and instructions_leave_balances(pool, plan)
-    and each_instruction_joins_a_parent(pool, plan)
-    and explains_held_sweeps(pool, opt_out, plan)
-    and holds_only_small_sweeps_as_small(pool, plan)
-    and pays_small_sweeps_only_against_overdrafts(pool, opt_out, plan)
-    and holds_no_small_payment_that_helps(pool, opt_out, plan)
-}
-
-// The plan is the one that the rules call for. The other claims about it follow from this.
-pub spec fn is_due_plan(pool: Pool, opt_out: OptOut, plan: Plan) -> Bool {
-  are_due_balances(pool, opt_out, plan.balances)
-    and are_due_holds(pool, opt_out, plan.held_back)
-    and are_due_instructions(pool, opt_out, plan.instructions)
-    and are_in_paying_order(pool, plan.instructions)
-}
-
-pub spec fn are_due_balances(pool: Pool, opt_out: OptOut, balances: Map<AccountId, Int>) -> Bool {
-  balances.keys() == pool.participants.keys() + [pool.header.id]
-    and every id, balance in balances { balance == due_balance(pool, opt_out, id) }
-}
-
-// Just the participants that have a sweep, and a reason against it, are listed.
-pub spec fn are_due_holds(
-  pool: Pool,
-  opt_out: OptOut,
-  held_back: Map<AccountId, HeldBack>,
-) -> Bool {
-  (every id, held in held_back {
-    pool.participants.has(id)
-      and due_reason(pool, opt_out, id) == held.reason
-      and is_sweep_of(pool, held.instruction, id, due_excess(pool, opt_out, id))
-  })
-    and every id, _ in pool.participants {
-      held_back.has(id)
-        or due_excess(pool, opt_out, id) == 0
-        or due_reason(pool, opt_out, id) is none
-    }
-}
-
-// A participant that's due to sweep has exactly one instruction, and there are no others. Balances
-// alone would allow a payment out and back, or a split sweep.
-pub spec fn are_due_instructions(pool: Pool, opt_out: OptOut, instructions: [Instruction]) -> Bool {
-  (every each in instructions { is_due_instruction(pool, opt_out, each) })
-    and every id, _ in pool.participants {
-      times_swept(pool, instructions, id) == if due_payment(pool, opt_out, id) == 0 { 0 } else { 1 }
-    }
-}
-
-pub spec fn is_due_instruction(pool: Pool, opt_out: OptOut, instruction: Instruction) -> Bool {
-  id = swept_by(pool, instruction)
-  pool.participants.has(id) and is_sweep_of(pool, instruction, id, due_payment(pool, opt_out, id))
-}
-
-// The instruction moves this excess to the account's parent, or covers this shortfall from there.
-pub spec fn is_sweep_of(pool: Pool, instruction: Instruction, id: AccountId, excess: Int) -> Bool {
-  parent = parent_in(pool, id)
-  instruction.amount > 0
-    and if excess > 0 {
-      instruction.from == id and instruction.to == parent and instruction.amount == excess
-    } else {
-      instruction.from == parent and instruction.to == id and instruction.amount == -excess
-    }
-}
-
-pub spec fn are_in_paying_order(pool: Pool, instructions: [Instruction]) -> Bool {
-  every later in 0..instructions.size {
-    every earlier in 0..later {
-      goes_before(pool, instructions[earlier], instructions[later])
-    }
-  }
-}
-
-// Payments to a parent come first, deepest level first, and then payments from one. Otherwise they
-// follow the order that the accounts were added.
-pub spec fn goes_before(pool: Pool, first: Instruction, second: Instruction) -> Bool {
-  if goes_up(pool, first) != goes_up(pool, second) { return goes_up(pool, first) }
-  if goes_up(pool, first) and level_of(pool, first.from) != level_of(pool, second.from) {
-    return level_of(pool, first.from) > level_of(pool, second.from)
-  }
-
-  position_in(pool, swept_by(pool, first)) < position_in(pool, swept_by(pool, second))
-}
-
-pub spec fn goes_up(pool: Pool, instruction: Instruction) -> Bool {
-  level_of(pool, instruction.from) > level_of(pool, instruction.to)
-}
-
-// The account whose own sweep this is, which is the lower of its two ends.
-pub spec fn swept_by(pool: Pool, instruction: Instruction) -> AccountId {
-  if goes_up(pool, instruction) { instruction.from } else { instruction.to }
-}
-
-pub spec fn reaches_targets(pool: Pool, plan: Plan) -> Bool {
-  every id, participant in pool.participants {
-    plan.held_back.has(id) or plan.balances.get(id) == wanted_balance(participant)
-  }
-}
-
-// The plan has a balance for just the pool's accounts, and each is what paying the instructions
-// would leave there.
-pub spec fn instructions_leave_balances(pool: Pool, plan: Plan) -> Bool {
-  (every id, _ in plan.balances { id == pool.header.id or pool.participants.has(id) })
-    and plan.balances.get(pool.header.id) is some(header_balance)
-    and header_balance == pool.header.balance + net_inflow(plan.instructions, pool.header.id)
-    and every id, participant in pool.participants {
-      plan.balances.get(id) is some(balance)
-        and balance == participant.balance + net_inflow(plan.instructions, id)
-    }
-}
-
-pub spec fn each_instruction_joins_a_parent(pool: Pool, plan: Plan) -> Bool {
-  every each in plan.instructions {
-    each.amount > 0
-      and ((pool.participants.has(each.from) and each.to == parent_in(pool, each.from))
-        or (pool.participants.has(each.to) and each.from == parent_in(pool, each.to)))
-  }
-}
-
-// Paid in order, no instruction takes more from a participant than it holds at that moment.
-pub spec fn never_overdraws(pool: Pool, plan: Plan) -> Bool {
-  every at, each in plan.instructions {
-    if pool.participants.get(each.from) is some(payer) {
-      each.amount <= payer.balance + net_inflow(plan.instructions[..at], each.from)
-    }
-  }
-}
-
-pub spec fn joins_no_blocked_pair(pool: Pool, plan: Plan) -> Bool {
-  every each in plan.instructions {
-    entity_of(pool, each.from) is some(payer)
-      and entity_of(pool, each.to) is some(payee)
-      and not is_listed(pool, payer, payee)
-  }
-}
-
-// No account sweeps with its parent while it's blocked with any account above it.
-pub spec fn sweeps_nothing_blocked_above(pool: Pool, plan: Plan) -> Bool {
-  every each in plan.instructions { is_clear_above(pool, swept_by(pool, each), 0) }
-}
-
-// The account is blocked with none of those above it that are at this level or deeper.
-pub spec fn is_clear_above(pool: Pool, id: AccountId, level: Int) -> Bool {
-  every above: AccountId {
-    if is_above(pool, above, id) and level_of(pool, above) >= level {
-      not are_blocked(pool, id, above)
-    }
-  }
-}
-
-// Each sweep that's held back would take its account from its final balance to its target. It isn't
-// among the instructions, and its reason is true.
-pub spec fn explains_held_sweeps(pool: Pool, opt_out: OptOut, plan: Plan) -> Bool {
-  every id, held in plan.held_back {
-    pool.participants.get(id) is some(participant)
-      and plan.balances.get(id) is some(balance)
-      and is_sweep_of(pool, held.instruction, id, balance - wanted_balance(participant))
-      and times_swept(pool, plan.instructions, id) == 0
-      and is_first_reason(pool, opt_out, id, held.reason)
-  }
-}
-
-// The reason is true and wasn't lifted, and no earlier reason or nearer block applies.
-pub spec fn is_first_reason(pool: Pool, opt_out: OptOut, id: AccountId, reason: Reason) -> Bool {
-  match reason {
-    :blocked_pair => not opt_out.allow_blocked_pairs and are_blocked(pool, id, parent_in(pool, id))
-    :blocked_above(above) => not opt_out.allow_blocked_pairs
-      and is_above(pool, above, parent_in(pool, id))
-      and are_blocked(pool, id, above)
-      and is_clear_above(pool, id, level_of(pool, above) + 1)
-    :target_below_zero => not opt_out.allow_negative
-      and target_of(pool, id) < 0
-      and (opt_out.allow_blocked_pairs or is_clear_above(pool, id, 0))
-    :below_minimum => 0 < magnitude(due_excess(pool, opt_out, id)) < pool.minimum_transfer
-      and (opt_out.allow_negative or target_of(pool, id) >= 0)
-      and (opt_out.allow_blocked_pairs or is_clear_above(pool, id, 0))
-  }
-}
-
-pub spec fn holds_only_small_sweeps_as_small(pool: Pool, plan: Plan) -> Bool {
-  every _, held in plan.held_back {
-    if held.reason == :below_minimum { held.instruction.amount < pool.minimum_transfer }
-  }
-}
-
-// A sweep below the minimum is paid only while the no-negative default is in force, and then only
-// to an account that would be negative without it, or up to help a sub-header that's short.
-pub spec fn pays_small_sweeps_only_against_overdrafts(
-  pool: Pool,
-  opt_out: OptOut,
-  plan: Plan,
-) -> Bool {
-  every each in plan.instructions {
-    if each.amount < pool.minimum_transfer {
-      not opt_out.allow_negative
-        and if goes_up(pool, each) {
-          helps_short_sub_header(pool, opt_out, each.from)
-        } else {
-          plan.balances.get(each.to) is some(balance) and balance < each.amount
-        }
-    }
-  }
-}
-
-pub spec fn holds_no_small_payment_that_helps(pool: Pool, opt_out: OptOut, plan: Plan) -> Bool {
-  every id, held in plan.held_back {
-    if held.reason == :below_minimum and held.instruction.from == id {
-      not helps_short_sub_header(pool, opt_out, id)
-    }
-  }
-}
-
-// There's a short sub-header above this account, and no idle account on the way there.
-pub spec fn helps_short_sub_header(pool: Pool, opt_out: OptOut, id: AccountId) -> Bool {
-  opaque
-
-  any short: AccountId {
-    is_above(pool, short, id)
-      and is_short_sub_header(pool, opt_out, short)
-      and every between: AccountId {
-        if is_above(pool, between, id) and level_of(pool, between) > level_of(pool, short) {
-          not is_idle(pool, opt_out, between)
-        }
-      }
-  }
-}
-
-// The account has a bar, and would end negative against the default with no small payment made.
-pub spec fn is_short_sub_header(pool: Pool, opt_out: OptOut, id: AccountId) -> Bool {
-  pool.participants.has(id)
-    and due_bar(pool, opt_out, id) is not none
-    and not opt_out.allow_negative
-    and opening_balance(pool, id) + from_children_if(pool, opt_out, false, id) < 0
-}
-
-// The account has no sweep paid in either direction, whether all the small payments under it are
-// made or none.
-pub spec fn is_idle(pool: Pool, opt_out: OptOut, id: AccountId) -> Bool {
-  payment_if(pool, opt_out, true, id) == 0 and payment_if(pool, opt_out, false, id) == 0
-}
-
-pub spec fn leaves_no_participant_negative(pool: Pool, plan: Plan) -> Bool {
-  every id, _ in pool.participants { plan.balances.get(id) is some(balance) and balance >= 0 }
-}
-
-// A pool is only refused if a participant would end negative, or a balance or a sweep wouldn't fit.
-pub spec fn can_be_swept(pool: Pool, opt_out: OptOut) -> Bool {
-  fits(due_balance(pool, opt_out, pool.header.id)) and every id, _ in pool.participants {
-    (opt_out.allow_negative or not would_end_negative(pool, opt_out, id))
-      and fits(due_balance(pool, opt_out, id))
-      and -Int.max_value() <= due_excess(pool, opt_out, id) <= Int.max_value()
-  }
-}
-
-pub spec fn fits(amount: Int) -> Bool { Int.min_value() <= amount <= Int.max_value() }
-
-// An overdraft is always reported, even if something wouldn't fit either. The list has each such
-// account once, in the order that they were added, and no other.
-pub spec fn explains_refusal(pool: Pool, opt_out: OptOut, refusal: Refusal) -> Bool {
-  overdrawn = pool.participants.keys().filter(id => would_end_negative(pool, opt_out, id))
-  match refusal {
-    :overdrawn(ids) => not opt_out.allow_negative and ids == overdrawn and ids.size > 0
-    :header_out_of_range => opt_out.allow_negative or overdrawn.size == 0
-  }
-}
-
-// Only a sub-header can be reported as overdrawn when it isn't, whatever the rules for holding back
-// are.
-pub spec fn start_negative_or_have_children(pool: Pool, ids: [AccountId]) -> Bool {
-  every id in ids {
-    pool.participants.get(id) is some(participant)
-      and (participant.balance < 0
-        or any child in pool.participants.keys() { parent_in(pool, child) == id })
-  }
-}
-
-pub spec fn would_end_negative(pool: Pool, opt_out: OptOut, id: AccountId) -> Bool {
-  pool.participants.has(id) and due_balance(pool, opt_out, id) < 0
-}
-
-pub spec fn due_balance(pool: Pool, opt_out: OptOut, id: AccountId) -> Int {
-  opening_balance(pool, id) + due_from_children(pool, opt_out, id) - due_payment(pool, opt_out, id)
-}
-
-// What an account should pay its parent. It's negative if the parent should pay.
-pub spec fn due_payment(pool: Pool, opt_out: OptOut, id: AccountId) -> Int {
-  is_swept = pool.participants.has(id) and due_reason(pool, opt_out, id) is none
-  if is_swept { due_excess(pool, opt_out, id) } else { 0 }
-}
-
-// What an account holds over its target once its children's sweeps are paid.
-pub spec fn due_excess(pool: Pool, opt_out: OptOut, id: AccountId) -> Int {
-  opening_balance(pool, id) + due_from_children(pool, opt_out, id) - target_of(pool, id)
-}
-
-// What an account's children pay it, less what it pays them, leaving out any that are held back.
-pub spec fn due_from_children(pool: Pool, opt_out: OptOut, id: AccountId) -> Int {
-  opaque
-
-  due_from(pool, opt_out, id, pool.participants.keys())
-}
-
-// The same, from just those of its children that are among `ids`.
-pub spec fn due_from(pool: Pool, opt_out: OptOut, id: AccountId, ids: [AccountId]) -> Int {
-  due_from_if(pool, opt_out, is_collecting(pool, opt_out, id), id, ids)
-}
-
-// What those two would be if the small payments under the account were all collected, or weren't.
-pub spec fn from_children_if(
-  pool: Pool,
-  opt_out: OptOut,
-  collects_all: Bool,
-  id: AccountId,
-) -> Int {
-  opaque
-
-  due_from_if(pool, opt_out, collects_all, id, pool.participants.keys())
-}
-
-pub spec fn due_from_if(
-  pool: Pool,
-  opt_out: OptOut,
-  collects_all: Bool,
-  id: AccountId,
-  ids: [AccountId],
-) -> Int {
-  decreases (10 - level_of(pool, id), ids.size)
-
-  child = ids.last() else return 0
-  from_others = due_from_if(pool, opt_out, collects_all, id, ids[..ids.size - 1])
-  is_child = pool.participants.has(child) and parent_in(pool, child) == id
-  if not is_child or due_bar(pool, opt_out, child) is not none { return from_others }
-
-  from_its_children = due_from_if(pool, opt_out, collects_all, child, pool.participants.keys())
-  excess = opening_balance(pool, child) + from_its_children - target_of(pool, child)
-  from_others + if is_skipped(pool, opt_out, collects_all, child, excess) { 0 } else { excess }
-}
-
-// What `due_excess` and `due_payment` would be, in the same two cases.
-pub spec fn excess_if(pool: Pool, opt_out: OptOut, collects_all: Bool, id: AccountId) -> Int {
-  opening_balance(pool, id)
-    + from_children_if(pool, opt_out, collects_all, id)
-    - target_of(pool, id)
-}
-
-pub spec fn payment_if(pool: Pool, opt_out: OptOut, collects_all: Bool, id: AccountId) -> Int {
-  excess = excess_if(pool, opt_out, collects_all, id)
-  is_free = pool.participants.has(id) and due_bar(pool, opt_out, id) is none
-  if is_free and not is_skipped(pool, opt_out, collects_all, id, excess) { excess } else { 0 }
-}
-
-// Why a participant's sweep should be held back, if it has one.
-pub spec fn due_reason(pool: Pool, opt_out: OptOut, id: AccountId) -> Reason? {
-  opaque
-
-  if due_bar(pool, opt_out, id) is some(reason) { return reason }
-  collects_all = is_collecting(pool, opt_out, id)
-  if is_skipped(pool, opt_out, collects_all, id, due_excess(pool, opt_out, id)) {
-    return :below_minimum
-  }
-
-  none
-}
-
-// A sweep of this excess is below the minimum, and isn't needed to keep an account from ending
-// negative.
-pub spec fn is_skipped(
-  pool: Pool,
-  opt_out: OptOut,
-  collects_all: Bool,
-  id: AccountId,
-  excess: Int,
-) -> Bool {
-  if excess == 0 or magnitude(excess) >= pool.minimum_transfer { return false }
-  if collects_all and excess > 0 { return false }
-  opt_out.allow_negative or target_of(pool, id) + excess >= 0
-}
-
-// The small payments to this account are made. It's a short sub-header, or it isn't idle and its
-// parent collects.
-pub spec fn is_collecting(pool: Pool, opt_out: OptOut, id: AccountId) -> Bool {
-  decreases level_of(pool, id)
-  claim if result {
-    any short in pool.participants.keys() { is_short_sub_header(pool, opt_out, short) }
-  }
-
-  if not pool.participants.has(id) { return false }
-  is_short_sub_header(pool, opt_out, id)
-    or (not is_idle(pool, opt_out, id) and is_collecting(pool, opt_out, parent_in(pool, id)))
-}
-
-// Why a participant's sweep should be held back, whatever its amount.
-pub spec fn due_bar(pool: Pool, opt_out: OptOut, id: AccountId) -> Reason? {
-  opaque
-
-  if not opt_out.allow_blocked_pairs and due_block(pool, id) is some(reason) { return reason }
-  if not opt_out.allow_negative and target_of(pool, id) < 0 { return :target_below_zero }
-  none
-}
-
-pub spec fn due_block(pool: Pool, id: AccountId) -> Reason? {
-  above = blocker_above(pool, id, id) else return none
-  if above == parent_in(pool, id) { :blocked_pair } else { :blocked_above(above) }
-}
-
-// The nearest account above `start` that `id` is blocked with.
-pub spec fn blocker_above(pool: Pool, id: AccountId, start: AccountId) -> AccountId? {
-  decreases level_of(pool, start)
-  claim if result is some(above) { are_blocked(pool, id, above) and is_account(pool, above) }
-
-  if not pool.participants.has(start) { return none }
-  parent = parent_in(pool, start)
-  if are_blocked(pool, id, parent) { parent } else { blocker_above(pool, id, parent) }
-}
-
-pub spec fn are_blocked(pool: Pool, first: AccountId, second: AccountId) -> Bool {
-  opaque
-
-  entity_of(pool, first) is some(one)
-    and entity_of(pool, second) is some(other)
-    and is_listed(pool, one, other)
-}
-
-// `above` is the account's parent, or its parent's parent, and so on up to the header.
-pub spec fn is_above(pool: Pool, above: AccountId, id: AccountId) -> Bool {
-  decreases level_of(pool, id)
-
-  pool.participants.has(id)
-    and (above == parent_in(pool, id) or is_above(pool, above, parent_in(pool, id)))
-}
-
-// Why an account can't be added under this parent: the first of the faults that it has.
-pub spec fn fault_in(
-  pool: Pool,
-  id: AccountId,
-  participant: Participant,
-  parent: AccountId,
-) -> BadAccount? {
-  if id == pool.header.id or pool.participants.has(id) { return :duplicate(id) }
-  if not participant.sweep_fits() { return :sweep_too_large(id) }
-  if parent != pool.header.id and not pool.participants.has(parent) { return :unknown_parent(id) }
-  if level_of(pool, parent) >= 10 { return :too_deep(id) }
-  if is_blank_name(participant.entity) { return :blank_entity(id) }
-  none
-}
-
-pub spec fn parent_in(pool: Pool, id: AccountId) -> AccountId {
-  pool.nested.get(id)?.parent else pool.header.id
-}
-
-pub spec fn level_of(pool: Pool, id: AccountId) -> Int {
-  if id == pool.header.id { 0 } else { pool.nested.get(id)?.level else 1 }
-}
-
-// The header comes after every participant.
-pub spec fn position_in(pool: Pool, id: AccountId) -> Int {
-  pool.participants.position(id) else pool.participants.size
-}
-
-pub spec fn is_account(pool: Pool, id: AccountId) -> Bool {
-  id == pool.header.id or pool.participants.has(id)
-}
-
-pub spec fn opening_balance(pool: Pool, id: AccountId) -> Int {
-  if id == pool.header.id { pool.header.balance } else { pool.participants.get(id)?.balance else 0 }
-}
-
-pub spec fn target_of(pool: Pool, id: AccountId) -> Int {
-  if pool.participants.get(id) is some(participant) { wanted_balance(participant) } else { 0 }
-}
-
-pub spec fn entity_of(pool: Pool, id: AccountId) -> Entity? {
-  if id == pool.header.id { pool.header.entity } else { pool.participants.get(id)?.entity }
-}
-
-// Some pair on the list names these two entities, in either order and however it spells them.
-pub spec fn is_listed(pool: Pool, first: Entity, second: Entity) -> Bool {
-  any pair in pool.blocked_pairs {
-    (is_same_entity(pair.0, first) and is_same_entity(pair.1, second))
-      or (is_same_entity(pair.0, second) and is_same_entity(pair.1, first))
-  }
-}
-
-pub spec fn is_same_entity(first: Entity, second: Entity) -> Bool {
-  plain_spelling(first) == plain_spelling(second)
-}
-
-// A name with every space, tab, carriage return and line feed left out, and A to Z read as a to z.
-pub spec fn plain_spelling(entity: Entity) -> [u8] {
-  Text(entity).bytes
-    .filter(byte => byte != ' ' and byte != '\t' and byte != '\r' and byte != '\n')
-    .map(byte => if 'A' <= byte <= 'Z' { u8(byte - 'A' + 'a') } else { byte })
-}
-
-// The name is empty, or has only spaces, tabs, carriage returns and line feeds.
-pub spec fn is_blank_name(entity: Entity) -> Bool {
-  every byte in Text(entity).bytes { byte == ' ' or byte == '\t' or byte == '\r' or byte == '\n' }
-}
-
-pub spec fn wanted_balance(participant: Participant) -> Int {
-  if participant.rule is :threshold(target) { target } else { 0 }
-}
-
-pub spec fn times_swept(pool: Pool, instructions: [Instruction], id: AccountId) -> Int {
-  instructions.count(each => swept_by(pool, each) == id)
-}
-
-pub spec fn net_inflow(instructions: [Instruction], id: AccountId) -> Int {
-  instructions.sum(each => inflow(each, id))
-}
-
-pub spec fn inflow(instruction: Instruction, id: AccountId) -> Int {
-  received = if instruction.to == id { instruction.amount } else { 0 }
-  paid = if instruction.from == id { instruction.amount } else { 0 }
-  received - paid
-}
-
-// The rest is what only the proofs need. These terms tie the planner's lists to the accounts.
-
-spec fn account_at(pool: Pool, at: Int) -> AccountId {
-  pool.participants.keys().get(at) else pool.header.id
-}
-
-spec fn are_links(pool: Pool, links: [Link]) -> Bool {
-  links.size == pool.participants.size and every at, link in links { is_link(pool, at, link) }
-}
-
-spec fn is_link(pool: Pool, at: Int, link: Link) -> Bool {
-  id = account_at(pool, at)
-  (0 <= link.parent < at or link.parent == pool.participants.size)
-    and account_at(pool, link.parent) == parent_in(pool, id)
-    and link.level == level_of(pool, id)
-    and 1 <= link.level <= 10
-}
-
-spec fn are_due_bars(pool: Pool, opt_out: OptOut, bars: [Reason?]) -> Bool {
-  bars.size == pool.participants.size
-    and every at, bar in bars { bar == due_bar(pool, opt_out, account_at(pool, at)) }
-}
-
-spec fn are_due_reasons(pool: Pool, opt_out: OptOut, reasons: [Reason?]) -> Bool {
-  reasons.size == pool.participants.size
-    and every at, reason in reasons { reason == due_reason(pool, opt_out, account_at(pool, at)) }
-}
-
-spec fn are_due_excesses(pool: Pool, opt_out: OptOut, excesses: [i128]) -> Bool {
-  excesses.size == pool.participants.size + 1 and every at, excess in excesses {
-    excess == due_excess(pool, opt_out, account_at(pool, at))
-      and magnitude(excess) <= excess_limit()
-  }
-}
-
-// What those of these accounts that are its children are due to pay it.
-spec fn paid_to(pool: Pool, opt_out: OptOut, id: AccountId, ids: [AccountId]) -> Int {
-  ids.sum(child => if parent_in(pool, child) == id { due_payment(pool, opt_out, child) } else { 0 })
-}
-
-// These are like `are_due_excesses` and `paid_to`, for one pass of the planner, which treats every
-// branch alike.
-spec fn are_excesses_if(pool: Pool, opt_out: OptOut, collects_all: Bool, excesses: [i128]) -> Bool {
-  excesses.size == pool.participants.size + 1 and every at, excess in excesses {
-    excess == excess_if(pool, opt_out, collects_all, account_at(pool, at))
-      and magnitude(excess) <= excess_limit()
-  }
-}
-
-spec fn paid_to_if(
-  pool: Pool,
-  opt_out: OptOut,
-  collects_all: Bool,
-  id: AccountId,
-  ids: [AccountId],
-) -> Int {
-  ids.sum(child => if parent_in(pool, child) == id {
-    payment_if(pool, opt_out, collects_all, child)
-  } else {
-    0
-  })
-}
-
-spec fn is_worked_out(pool: Pool, sheet: Worksheet) -> Bool {
-  are_links(pool, sheet.links)
-    and are_due_reasons(pool, sheet.opt_out, sheet.reasons)
-    and are_due_excesses(pool, sheet.opt_out, sheet.excesses)
-}
-
-spec fn every_sweep_fits(sheet: Worksheet) -> Bool {
-  every at, excess in sheet.excesses {
-    at == sheet.links.size or magnitude(excess) <= Int.max_value()
-  }
-}
-
-// This is more than all of a pool's excesses can add up to, and well within an i128.
-spec fn excess_limit() -> Int { 1 << 120 }
-
-spec fn magnitude(amount: Int) -> Int { max(amount, -amount) }
-
-spec fn key_of(entity: Entity) -> EntityKey { EntityKey { bytes: plain_spelling(entity) } }
-
 proof fn from_children_if_is_a_sum(pool: Pool, opt_out: OptOut, collects_all: Bool, id: AccountId) {
   claim from_children_if(pool, opt_out, collects_all, id)
     == paid_to_if(pool, opt_out, collects_all, id, pool.participants.keys())
@@ -928,38 +321,6 @@ proof fn children_come_later(pool: Pool, opt_out: OptOut, collects_all: Bool, at
     == paid_to_if(pool, opt_out, collects_all, id, pool.participants.keys()[at + 1..])
 
   from_children_if_is_a_sum(pool, opt_out, collects_all, id)
-}
-
-spec fn due_round(pool: Pool, opt_out: OptOut, id: AccountId) -> Int {
-  if due_payment(pool, opt_out, id) > 0 { 10 - level_of(pool, id) } else { 10 }
-}
-
-// The account is due to sweep, in an earlier round or from an earlier position in this one.
-spec fn is_paid_before(pool: Pool, opt_out: OptOut, id: AccountId, round: Int, at: Int) -> Bool {
-  own_round = due_round(pool, opt_out, id)
-  due_payment(pool, opt_out, id) != 0
-    and (own_round < round or (own_round == round and position_in(pool, id) < at))
-}
-
-// The instructions are just those that are due before this round gets to this position, in order.
-spec fn are_paid_up_to(
-  pool: Pool,
-  opt_out: OptOut,
-  instructions: [Instruction],
-  round: Int,
-  at: Int,
-) -> Bool {
-  opaque
-
-  are_in_paying_order(pool, instructions)
-    and (every each in instructions {
-      is_due_instruction(pool, opt_out, each)
-        and is_paid_before(pool, opt_out, swept_by(pool, each), round, at)
-    })
-    and every id, _ in pool.participants {
-      times_swept(pool, instructions, id)
-        == if is_paid_before(pool, opt_out, id, round, at) { 1 } else { 0 }
-    }
 }
 
 proof fn one_more_paid(

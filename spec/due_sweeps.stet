@@ -1,0 +1,152 @@
+// What each account's sweep should be, and whether it should be paid.
+
+part of sweeps
+
+// Why a participant's sweep should be held back, whatever its amount.
+pub spec fn due_bar(pool: Pool, opt_out: OptOut, id: AccountId) -> Reason? {
+  opaque
+
+  if not opt_out.allow_blocked_pairs and due_block(pool, id) is some(reason) { return reason }
+  if not opt_out.allow_negative and target_of(pool, id) < 0 { return :target_below_zero }
+  none
+}
+
+pub spec fn due_block(pool: Pool, id: AccountId) -> Reason? {
+  above = blocker_above(pool, id, id) else return none
+  if above == parent_in(pool, id) { :blocked_pair } else { :blocked_above(above) }
+}
+
+// The nearest account above `start` that `id` is blocked with.
+pub spec fn blocker_above(pool: Pool, id: AccountId, start: AccountId) -> AccountId? {
+  decreases level_of(pool, start)
+  claim if result is some(above) { are_blocked(pool, id, above) and is_account(pool, above) }
+
+  if not pool.participants.has(start) { return none }
+  parent = parent_in(pool, start)
+  if are_blocked(pool, id, parent) { parent } else { blocker_above(pool, id, parent) }
+}
+
+// A sweep of this excess is below the minimum, and isn't needed to keep an account from ending
+// negative.
+pub spec fn is_skipped(
+  pool: Pool,
+  opt_out: OptOut,
+  collects_all: Bool,
+  id: AccountId,
+  excess: Int,
+) -> Bool {
+  if excess == 0 or magnitude(excess) >= pool.minimum_transfer { return false }
+  if collects_all and excess > 0 { return false }
+  opt_out.allow_negative or target_of(pool, id) + excess >= 0
+}
+
+pub spec fn due_from_if(
+  pool: Pool,
+  opt_out: OptOut,
+  collects_all: Bool,
+  id: AccountId,
+  ids: [AccountId],
+) -> Int {
+  decreases (10 - level_of(pool, id), ids.size)
+
+  child = ids.last() else return 0
+  from_others = due_from_if(pool, opt_out, collects_all, id, ids[..ids.size - 1])
+  is_child = pool.participants.has(child) and parent_in(pool, child) == id
+  if not is_child or due_bar(pool, opt_out, child) is not none { return from_others }
+
+  from_its_children = due_from_if(pool, opt_out, collects_all, child, pool.participants.keys())
+  excess = opening_balance(pool, child) + from_its_children - target_of(pool, child)
+  from_others + if is_skipped(pool, opt_out, collects_all, child, excess) { 0 } else { excess }
+}
+
+// What those two would be if the small payments under the account were all collected, or weren't.
+pub spec fn from_children_if(
+  pool: Pool,
+  opt_out: OptOut,
+  collects_all: Bool,
+  id: AccountId,
+) -> Int {
+  opaque
+
+  due_from_if(pool, opt_out, collects_all, id, pool.participants.keys())
+}
+
+// What `due_excess` and `due_payment` would be, in the same two cases.
+pub spec fn excess_if(pool: Pool, opt_out: OptOut, collects_all: Bool, id: AccountId) -> Int {
+  opening_balance(pool, id)
+    + from_children_if(pool, opt_out, collects_all, id)
+    - target_of(pool, id)
+}
+
+pub spec fn payment_if(pool: Pool, opt_out: OptOut, collects_all: Bool, id: AccountId) -> Int {
+  excess = excess_if(pool, opt_out, collects_all, id)
+  is_free = pool.participants.has(id) and due_bar(pool, opt_out, id) is none
+  if is_free and not is_skipped(pool, opt_out, collects_all, id, excess) { excess } else { 0 }
+}
+
+// The account has a bar, and would end negative against the default with no small payment made.
+pub spec fn is_short_sub_header(pool: Pool, opt_out: OptOut, id: AccountId) -> Bool {
+  pool.participants.has(id)
+    and due_bar(pool, opt_out, id) is not none
+    and not opt_out.allow_negative
+    and opening_balance(pool, id) + from_children_if(pool, opt_out, false, id) < 0
+}
+
+// The account has no sweep paid in either direction, whether all the small payments under it are
+// made or none.
+pub spec fn is_idle(pool: Pool, opt_out: OptOut, id: AccountId) -> Bool {
+  payment_if(pool, opt_out, true, id) == 0 and payment_if(pool, opt_out, false, id) == 0
+}
+
+// The small payments to this account are made. It's a short sub-header, or it isn't idle and its
+// parent collects.
+pub spec fn is_collecting(pool: Pool, opt_out: OptOut, id: AccountId) -> Bool {
+  decreases level_of(pool, id)
+  claim if result {
+    any short in pool.participants.keys() { is_short_sub_header(pool, opt_out, short) }
+  }
+
+  if not pool.participants.has(id) { return false }
+  is_short_sub_header(pool, opt_out, id)
+    or (not is_idle(pool, opt_out, id) and is_collecting(pool, opt_out, parent_in(pool, id)))
+}
+
+// The same, from just those of its children that are among `ids`.
+pub spec fn due_from(pool: Pool, opt_out: OptOut, id: AccountId, ids: [AccountId]) -> Int {
+  due_from_if(pool, opt_out, is_collecting(pool, opt_out, id), id, ids)
+}
+
+// What an account's children pay it, less what it pays them, leaving out any that are held back.
+pub spec fn due_from_children(pool: Pool, opt_out: OptOut, id: AccountId) -> Int {
+  opaque
+
+  due_from(pool, opt_out, id, pool.participants.keys())
+}
+
+// What an account holds over its target once its children's sweeps are paid.
+pub spec fn due_excess(pool: Pool, opt_out: OptOut, id: AccountId) -> Int {
+  opening_balance(pool, id) + due_from_children(pool, opt_out, id) - target_of(pool, id)
+}
+
+// Why a participant's sweep should be held back, if it has one.
+pub spec fn due_reason(pool: Pool, opt_out: OptOut, id: AccountId) -> Reason? {
+  opaque
+
+  if due_bar(pool, opt_out, id) is some(reason) { return reason }
+  collects_all = is_collecting(pool, opt_out, id)
+  if is_skipped(pool, opt_out, collects_all, id, due_excess(pool, opt_out, id)) {
+    return :below_minimum
+  }
+
+  none
+}
+
+// What an account should pay its parent. It's negative if the parent should pay.
+pub spec fn due_payment(pool: Pool, opt_out: OptOut, id: AccountId) -> Int {
+  is_swept = pool.participants.has(id) and due_reason(pool, opt_out, id) is none
+  if is_swept { due_excess(pool, opt_out, id) } else { 0 }
+}
+
+pub spec fn due_balance(pool: Pool, opt_out: OptOut, id: AccountId) -> Int {
+  opening_balance(pool, id) + due_from_children(pool, opt_out, id) - due_payment(pool, opt_out, id)
+}

@@ -1,0 +1,113 @@
+// Ties the planner's lists to the accounts. Only the planner's own claims use these terms.
+
+part of sweeps
+
+spec fn account_at(pool: Pool, at: Int) -> AccountId {
+  pool.participants.keys().get(at) else pool.header.id
+}
+
+spec fn are_links(pool: Pool, links: [Link]) -> Bool {
+  links.size == pool.participants.size and every at, link in links { is_link(pool, at, link) }
+}
+
+spec fn is_link(pool: Pool, at: Int, link: Link) -> Bool {
+  id = account_at(pool, at)
+  (0 <= link.parent < at or link.parent == pool.participants.size)
+    and account_at(pool, link.parent) == parent_in(pool, id)
+    and link.level == level_of(pool, id)
+    and 1 <= link.level <= 10
+}
+
+spec fn key_of(entity: Entity) -> EntityKey { EntityKey { bytes: plain_spelling(entity) } }
+
+spec fn are_due_bars(pool: Pool, opt_out: OptOut, bars: [Reason?]) -> Bool {
+  bars.size == pool.participants.size
+    and every at, bar in bars { bar == due_bar(pool, opt_out, account_at(pool, at)) }
+}
+
+spec fn are_due_reasons(pool: Pool, opt_out: OptOut, reasons: [Reason?]) -> Bool {
+  reasons.size == pool.participants.size
+    and every at, reason in reasons { reason == due_reason(pool, opt_out, account_at(pool, at)) }
+}
+
+spec fn are_due_excesses(pool: Pool, opt_out: OptOut, excesses: [i128]) -> Bool {
+  excesses.size == pool.participants.size + 1 and every at, excess in excesses {
+    excess == due_excess(pool, opt_out, account_at(pool, at))
+      and magnitude(excess) <= excess_limit()
+  }
+}
+
+// What those of these accounts that are its children are due to pay it.
+spec fn paid_to(pool: Pool, opt_out: OptOut, id: AccountId, ids: [AccountId]) -> Int {
+  ids.sum(child => if parent_in(pool, child) == id { due_payment(pool, opt_out, child) } else { 0 })
+}
+
+// These are like `are_due_excesses` and `paid_to`, for one pass of the planner, which treats every
+// branch alike.
+spec fn are_excesses_if(pool: Pool, opt_out: OptOut, collects_all: Bool, excesses: [i128]) -> Bool {
+  excesses.size == pool.participants.size + 1 and every at, excess in excesses {
+    excess == excess_if(pool, opt_out, collects_all, account_at(pool, at))
+      and magnitude(excess) <= excess_limit()
+  }
+}
+
+spec fn paid_to_if(
+  pool: Pool,
+  opt_out: OptOut,
+  collects_all: Bool,
+  id: AccountId,
+  ids: [AccountId],
+) -> Int {
+  ids.sum(child => if parent_in(pool, child) == id {
+    payment_if(pool, opt_out, collects_all, child)
+  } else {
+    0
+  })
+}
+
+// This is more than all of a pool's excesses can add up to, and well within an i128.
+spec fn excess_limit() -> Int { 1 << 120 }
+
+spec fn is_worked_out(pool: Pool, sheet: Worksheet) -> Bool {
+  are_links(pool, sheet.links)
+    and are_due_reasons(pool, sheet.opt_out, sheet.reasons)
+    and are_due_excesses(pool, sheet.opt_out, sheet.excesses)
+}
+
+spec fn every_sweep_fits(sheet: Worksheet) -> Bool {
+  every at, excess in sheet.excesses {
+    at == sheet.links.size or magnitude(excess) <= Int.max_value()
+  }
+}
+
+spec fn due_round(pool: Pool, opt_out: OptOut, id: AccountId) -> Int {
+  if due_payment(pool, opt_out, id) > 0 { 10 - level_of(pool, id) } else { 10 }
+}
+
+// The account is due to sweep, in an earlier round or from an earlier position in this one.
+spec fn is_paid_before(pool: Pool, opt_out: OptOut, id: AccountId, round: Int, at: Int) -> Bool {
+  own_round = due_round(pool, opt_out, id)
+  due_payment(pool, opt_out, id) != 0
+    and (own_round < round or (own_round == round and position_in(pool, id) < at))
+}
+
+// The instructions are just those that are due before this round gets to this position, in order.
+spec fn are_paid_up_to(
+  pool: Pool,
+  opt_out: OptOut,
+  instructions: [Instruction],
+  round: Int,
+  at: Int,
+) -> Bool {
+  opaque
+
+  are_in_paying_order(pool, instructions)
+    and (every each in instructions {
+      is_due_instruction(pool, opt_out, each)
+        and is_paid_before(pool, opt_out, swept_by(pool, each), round, at)
+    })
+    and every id, _ in pool.participants {
+      times_swept(pool, instructions, id)
+        == if is_paid_before(pool, opt_out, id, round, at) { 1 } else { 0 }
+    }
+}
