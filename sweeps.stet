@@ -14,6 +14,11 @@ part planner/plan, planner/worksheet, planner/bars, planner/names
 
 // The terms that the claims are written in.
 part spec/promises, spec/due_plan, spec/due_sweeps, spec/accounts, spec/planner
+part spec/no_minimum
+
+// The lemmas. The public ones are rules that compare several calls.
+part proofs/planner, proofs/promises, proofs/money, proofs/minimum, proofs/spelling
+part proofs/saved_plans
 
 // An importer's ban only sees its own calls of `sweep_with_opt_out`. So nothing else that it can
 // call may lead to the planner, which lifts whatever it's told to, except `sweep`, which is proved
@@ -291,330 +296,4 @@ pub restricted fn Pool.sweep_with_opt_out(self, opt_out: OptOut) -> Plan fails R
   claim if fails :overdrawn(ids) { start_negative_or_have_children(self, ids) }
 
   @build_plan(opt_out)
-}
-
-proof fn from_children_if_is_a_sum(pool: Pool, opt_out: OptOut, collects_all: Bool, id: AccountId) {
-  claim from_children_if(pool, opt_out, collects_all, id)
-    == paid_to_if(pool, opt_out, collects_all, id, pool.participants.keys())
-}
-
-proof fn from_children_is_a_sum(pool: Pool, opt_out: OptOut, id: AccountId) {
-  claim due_from_children(pool, opt_out, id) == paid_to(pool, opt_out, id, pool.participants.keys())
-
-  // A child collects just as its parent does, unless it's idle, and then it pays nothing either
-  // way.
-  collects_all = is_collecting(pool, opt_out, id)
-  prove every child in pool.participants.keys() {
-    if parent_in(pool, child) == id {
-      due_payment(pool, opt_out, child) == payment_if(pool, opt_out, collects_all, child)
-    }
-  }
-
-  from_children_if_is_a_sum(pool, opt_out, collects_all, id)
-}
-
-proof fn children_come_later(pool: Pool, opt_out: OptOut, collects_all: Bool, at: Int) {
-  require 0 <= at < pool.participants.size
-
-  spec id = account_at(pool, at)
-  claim from_children_if(pool, opt_out, collects_all, id)
-    == paid_to_if(pool, opt_out, collects_all, id, pool.participants.keys()[at + 1..])
-
-  from_children_if_is_a_sum(pool, opt_out, collects_all, id)
-}
-
-proof fn one_more_paid(
-  pool: Pool,
-  opt_out: OptOut,
-  instructions: [Instruction],
-  round: Int,
-  at: Int,
-  next: Instruction,
-) {
-  require are_paid_up_to(pool, opt_out, instructions, round, at), 0 <= at < pool.participants.size
-  require is_sweep_of(
-    pool,
-    next,
-    account_at(pool, at),
-    due_payment(pool, opt_out, account_at(pool, at)),
-  )
-  require due_round(pool, opt_out, account_at(pool, at)) == round
-
-  claim are_paid_up_to(pool, opt_out, instructions + [next], round, at + 1)
-
-  prove swept_by(pool, next) == account_at(pool, at)
-  prove every each in instructions { goes_before(pool, each, next) }
-}
-
-proof fn none_more_paid(
-  pool: Pool,
-  opt_out: OptOut,
-  instructions: [Instruction],
-  round: Int,
-  at: Int,
-) {
-  require are_paid_up_to(pool, opt_out, instructions, round, at), 0 <= at < pool.participants.size
-  require due_payment(pool, opt_out, account_at(pool, at)) == 0
-    or due_round(pool, opt_out, account_at(pool, at)) != round
-
-  claim are_paid_up_to(pool, opt_out, instructions, round, at + 1)
-}
-
-// These lemmas show that the plan that's due does none of the harms that the claims rule out.
-
-proof fn due_plan_keeps_the_total(pool: Pool, opt_out: OptOut, plan: Plan) {
-  require is_due_plan(pool, opt_out, plan)
-
-  claim conserves_total(pool, plan)
-
-  ids = pool.participants.keys()
-  accounts = ids + [pool.header.id]
-
-  // Whatever an account pays, its parent receives.
-  prove every id in accounts {
-    due_from_children(pool, opt_out, id) == paid_to(pool, opt_out, id, ids)
-  } by {
-    from_children_is_a_sum(pool, opt_out, id)
-  }
-
-  prove every child in ids {
-    due_payment(pool, opt_out, child) == accounts.sum(id => if parent_in(pool, child) == id {
-      due_payment(pool, opt_out, child)
-    } else {
-      0
-    })
-  } by {
-    sum_at_one_id(pool, parent_in(pool, child), due_payment(pool, opt_out, child))
-  }
-
-  sum_by_rows_or_columns(
-    accounts,
-    ids,
-    (id, child) => if parent_in(pool, child) == id { due_payment(pool, opt_out, child) } else { 0 },
-    id => due_from_children(pool, opt_out, id),
-    child => due_payment(pool, opt_out, child),
-  )
-
-  prove accounts.sum(id => due_balance(pool, opt_out, id))
-    == accounts.sum(id => opening_balance(pool, id))
-      + accounts.sum(id => due_from_children(pool, opt_out, id))
-      - accounts.sum(id => due_payment(pool, opt_out, id))
-  prove accounts.sum(id => due_payment(pool, opt_out, id))
-    == ids.sum(id => due_payment(pool, opt_out, id))
-  prove plan.balances.entry_list().map(entry => entry.value)
-    == accounts.map(id => due_balance(pool, opt_out, id))
-  prove maps.sum(plan.balances, balance => balance)
-    == accounts.sum(id => due_balance(pool, opt_out, id))
-  prove pool.participants.entry_list().map(entry => entry.value.balance)
-    == ids.map(id => opening_balance(pool, id))
-  prove maps.sum(pool.participants, each => each.balance)
-    == ids.sum(id => opening_balance(pool, id))
-}
-
-// Each account is in the pool just once.
-proof fn sum_at_one_id(pool: Pool, one: AccountId, amount: Int) {
-  spec ids = pool.participants.keys()
-
-  claim ids.sum(id => if one == id { amount } else { 0 })
-    == if pool.participants.has(one) { amount } else { 0 }
-}
-
-proof fn due_plan_follows_the_rules(pool: Pool, opt_out: OptOut, plan: Plan) {
-  require is_due_plan(pool, opt_out, plan)
-
-  claim follows_the_rules(pool, opt_out, plan)
-
-  prove every id: AccountId {
-    if is_account(pool, id) {
-      plan.balances.get(id) == due_balance(pool, opt_out, id)
-    } else {
-      not plan.balances.has(id)
-    }
-  }
-
-  prove every id: AccountId {
-    net_inflow(plan.instructions, id)
-      == due_from_children(pool, opt_out, id) - due_payment(pool, opt_out, id)
-  } by {
-    inflow_is_due(pool, opt_out, plan.instructions, id)
-  }
-
-  prove every id, held in plan.held_back { is_first_reason(pool, opt_out, id, held.reason) } by {
-    due_reason_is_true(pool, opt_out, id)
-  }
-
-  prove reaches_targets(pool, plan)
-  prove instructions_leave_balances(pool, plan)
-  prove each_instruction_joins_a_parent(pool, plan)
-  prove explains_held_sweeps(pool, opt_out, plan)
-
-  due_plan_makes_just_the_small_payments_that_help(pool, opt_out, plan)
-}
-
-proof fn due_plan_makes_just_the_small_payments_that_help(pool: Pool, opt_out: OptOut, plan: Plan) {
-  require is_due_plan(pool, opt_out, plan)
-
-  claim pays_small_sweeps_only_against_overdrafts(pool, opt_out, plan)
-  claim holds_no_small_payment_that_helps(pool, opt_out, plan)
-
-  prove every each in plan.instructions {
-    if each.amount < pool.minimum_transfer and goes_up(pool, each) {
-      not opt_out.allow_negative and helps_short_sub_header(pool, opt_out, each.from)
-    }
-  } by {
-    collected_payment_helps(pool, opt_out, each.from)
-  }
-
-  // An account that has something to pay with no small payment made isn't idle.
-  prove every id, held in plan.held_back {
-    if held.reason == :below_minimum and held.instruction.from == id {
-      not helps_short_sub_header(pool, opt_out, id)
-    }
-  } by {
-    collected_payment_helps(pool, opt_out, id)
-    small_payments_take_nothing_away(pool, opt_out, id, pool.participants.keys())
-  }
-}
-
-pub proof fn small_payments_take_nothing_away(
-  pool: Pool,
-  opt_out: OptOut,
-  id: AccountId,
-  ids: [AccountId],
-) {
-  decreases (10 - level_of(pool, id), ids.size)
-
-  claim due_from_if(pool, opt_out, true, id, ids) >= due_from_if(pool, opt_out, false, id, ids)
-
-  if ids.last() is some(child) {
-    small_payments_take_nothing_away(pool, opt_out, id, ids[..ids.size - 1])
-    if pool.participants.has(child) and parent_in(pool, child) == id {
-      small_payments_take_nothing_away(pool, opt_out, child, pool.participants.keys())
-    }
-  }
-}
-
-proof fn collected_payment_helps(pool: Pool, opt_out: OptOut, id: AccountId) {
-  decreases level_of(pool, id)
-
-  spec parent = parent_in(pool, id)
-  claim helps_short_sub_header(pool, opt_out, id)
-    == (pool.participants.has(id) and is_collecting(pool, opt_out, parent))
-
-  if pool.participants.has(id) {
-    collected_payment_helps(pool, opt_out, parent)
-    blocker_is_nearest(pool, id, parent)
-  }
-}
-
-proof fn inflow_is_due(pool: Pool, opt_out: OptOut, instructions: [Instruction], id: AccountId) {
-  require are_due_instructions(pool, opt_out, instructions)
-
-  claim net_inflow(instructions, id)
-    == due_from_children(pool, opt_out, id) - due_payment(pool, opt_out, id)
-
-  ids = pool.participants.keys()
-  prove every each in instructions {
-    inflow(each, id) == ids.sum(child => if swept_by(pool, each) == child {
-      due_inflow(pool, opt_out, child, id)
-    } else {
-      0
-    })
-  } by {
-    sum_at_one_id(pool, swept_by(pool, each), inflow(each, id))
-  }
-
-  sum_by_rows_or_columns(
-    instructions,
-    ids,
-    (each, child) => if swept_by(pool, each) == child {
-      due_inflow(pool, opt_out, child, id)
-    } else {
-      0
-    },
-    each => inflow(each, id),
-    child => due_inflow(pool, opt_out, child, id),
-  )
-
-  from_children_is_a_sum(pool, opt_out, id)
-  sum_at_one_id(pool, id, due_payment(pool, opt_out, id))
-}
-
-// What one account's sweep is due to bring into another, or into itself.
-spec fn due_inflow(pool: Pool, opt_out: OptOut, swept: AccountId, id: AccountId) -> Int {
-  received = if parent_in(pool, swept) == id { due_payment(pool, opt_out, swept) } else { 0 }
-  paid = if id == swept { due_payment(pool, opt_out, id) } else { 0 }
-  received - paid
-}
-
-// Once an account has paid, nothing more comes in. So it never holds less than it ends with.
-proof fn due_plan_never_overdraws(pool: Pool, opt_out: OptOut, plan: Plan) {
-  require follows_the_rules(pool, opt_out, plan)
-
-  claim if leaves_no_participant_negative(pool, plan) { never_overdraws(pool, plan) }
-
-  instructions = plan.instructions
-  prove every at, each in instructions {
-    net_inflow(instructions, each.from) <= net_inflow(instructions[..at], each.from) - each.amount
-  } by {
-    payer_receives_no_more(pool, opt_out, instructions, at)
-  }
-}
-
-proof fn payer_receives_no_more(pool: Pool, opt_out: OptOut, instructions: [Instruction], at: Int) {
-  require are_due_instructions(pool, opt_out, instructions), are_in_paying_order(pool, instructions)
-  require 0 <= at < instructions.size
-
-  spec paid = instructions[at]
-  claim net_inflow(instructions, paid.from)
-    <= net_inflow(instructions[..at], paid.from) - paid.amount
-
-  rest = instructions[at + 1..]
-  prove every later in rest { inflow(later, paid.from) <= 0 }
-}
-
-proof fn due_plan_crosses_no_block(pool: Pool, opt_out: OptOut, plan: Plan) {
-  require is_due_plan(pool, opt_out, plan)
-
-  claim opt_out.allow_blocked_pairs or sweeps_nothing_blocked_above(pool, plan)
-  claim opt_out.allow_blocked_pairs or joins_no_blocked_pair(pool, plan)
-
-  if not opt_out.allow_blocked_pairs {
-    prove every each in plan.instructions { is_clear_above(pool, swept_by(pool, each), 0) } by {
-      due_reason_is_true(pool, opt_out, swept_by(pool, each))
-    }
-  }
-}
-
-proof fn due_reason_is_true(pool: Pool, opt_out: OptOut, id: AccountId) {
-  claim match due_reason(pool, opt_out, id) {
-    some(reason) => is_first_reason(pool, opt_out, id, reason)
-    none => opt_out.allow_blocked_pairs or is_clear_above(pool, id, 0)
-  }
-
-  blocker_is_nearest(pool, id, id)
-}
-
-proof fn blocker_is_nearest(pool: Pool, id: AccountId, start: AccountId) {
-  decreases level_of(pool, start)
-
-  spec blocker = blocker_above(pool, id, start)
-  claim if blocker is some(above) { is_above(pool, above, start) }
-  claim every other: AccountId {
-    if is_above(pool, other, start) { level_of(pool, other) < level_of(pool, start) }
-  }
-
-  claim every other: AccountId {
-    if is_above(pool, other, start) and are_blocked(pool, id, other) {
-      blocker is some(above) and level_of(pool, other) <= level_of(pool, above)
-    }
-  }
-
-  if pool.participants.has(start) { blocker_is_nearest(pool, id, parent_in(pool, start)) }
-}
-
-proof fn childless_overdrafts_start_negative(pool: Pool, opt_out: OptOut, ids: [AccountId]) {
-  require not opt_out.allow_negative, every id in ids { would_end_negative(pool, opt_out, id) }
-
-  claim start_negative_or_have_children(pool, ids)
 }

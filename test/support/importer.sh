@@ -20,7 +20,7 @@ start_importer() {
 # Copies the package's source into the given folder, to be a module there.
 copy_source() {
   mkdir -p "$1"
-  for name in sweeps.stet planner spec; do cp -R "$package/$name" "$1"; done
+  for name in sweeps.stet planner spec proofs; do cp -R "$package/$name" "$1"; done
 }
 
 # Marks the package with this name as trusted.

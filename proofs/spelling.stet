@@ -1,17 +1,9 @@
-// Proves that respelling a pool's entities changes neither its plan nor its refusal, then what a
-// minimum transfer can't change, and last that a plan reads back from JSON.
+// Respelling a pool's entities changes neither its plan nor its refusal.
 //
 // Every sweep is proved to meet `can_be_swept`, `explains_refusal` and `follows_the_rules`. These
 // lemmas show that those leave just one answer, and the same one for each spelling.
 
-import json
-import ./sweeps { AccountId, Instruction, OptOut, Plan, Pool, Refusal }
-import ./sweeps { can_be_swept, explains_refusal, follows_the_rules, is_listed, is_same_entity }
-import ./sweeps { are_blocked, blocker_above, due_balance, due_excess, due_from_if, due_payment }
-import ./sweeps { due_bar, due_reason, from_children_if, is_collecting, would_end_negative }
-import ./sweeps { are_due_instructions, are_in_paying_order, goes_before, is_due_instruction }
-import ./sweeps { small_payments_take_nothing_away }
-import ./sweeps { level_of, opening_balance, parent_in, position_in, swept_by, target_of }
+part of sweeps
 
 // The two pools differ at most in how they spell their entities.
 pub spec fn is_respelling(pool: Pool, other: Pool) -> Bool {
@@ -224,115 +216,4 @@ proof fn has_what_is_due(
   require are_due_instructions(pool, opt_out, instructions), is_due_instruction(pool, opt_out, due)
 
   claim instructions.has(due)
-}
-
-// The rest compares a pool with what the rules give it if they have no minimum at all. These four
-// terms are those rules, and never read the minimum.
-
-pub spec fn plain_balance(pool: Pool, opt_out: OptOut, id: AccountId) -> Int {
-  plain_excess(pool, opt_out, id) + target_of(pool, id) - plain_payment(pool, opt_out, id)
-}
-
-pub spec fn plain_payment(pool: Pool, opt_out: OptOut, id: AccountId) -> Int {
-  is_swept = pool.participants.has(id) and due_bar(pool, opt_out, id) is none
-  if is_swept { plain_excess(pool, opt_out, id) } else { 0 }
-}
-
-pub spec fn plain_excess(pool: Pool, opt_out: OptOut, id: AccountId) -> Int {
-  opening_balance(pool, id)
-    + plain_from(pool, opt_out, id, pool.participants.keys())
-    - target_of(pool, id)
-}
-
-pub spec fn plain_from(pool: Pool, opt_out: OptOut, id: AccountId, ids: [AccountId]) -> Int {
-  decreases (10 - level_of(pool, id), ids.size)
-
-  child = ids.last() else return 0
-  from_others = plain_from(pool, opt_out, id, ids[..ids.size - 1])
-  is_child = pool.participants.has(child) and parent_in(pool, child) == id
-  if not is_child or due_bar(pool, opt_out, child) is not none { return from_others }
-
-  from_its_children = plain_from(pool, opt_out, child, pool.participants.keys())
-  from_others + opening_balance(pool, child) + from_its_children - target_of(pool, child)
-}
-
-// A plan or a refusal depends on the minimum only through these four.
-pub proof fn minimum_of_0_or_1_changes_nothing(pool: Pool, opt_out: OptOut, id: AccountId) {
-  require pool.minimum_transfer <= 1
-
-  claim due_reason(pool, opt_out, id) == due_bar(pool, opt_out, id)
-  claim due_excess(pool, opt_out, id) == plain_excess(pool, opt_out, id)
-  claim due_payment(pool, opt_out, id) == plain_payment(pool, opt_out, id)
-  claim due_balance(pool, opt_out, id) == plain_balance(pool, opt_out, id)
-
-  nothing_is_skipped(pool, opt_out, is_collecting(pool, opt_out, id), id, pool.participants.keys())
-}
-
-proof fn nothing_is_skipped(
-  pool: Pool,
-  opt_out: OptOut,
-  collects_all: Bool,
-  id: AccountId,
-  ids: [AccountId],
-) {
-  require pool.minimum_transfer <= 1
-  decreases (10 - level_of(pool, id), ids.size)
-
-  claim due_from_if(pool, opt_out, collects_all, id, ids) == plain_from(pool, opt_out, id, ids)
-
-  if ids.last() is some(child) {
-    nothing_is_skipped(pool, opt_out, collects_all, id, ids[..ids.size - 1])
-    if pool.participants.has(child) and parent_in(pool, child) == id {
-      nothing_is_skipped(pool, opt_out, collects_all, child, pool.participants.keys())
-    }
-  }
-}
-
-// An account that's refused as overdrawn would end negative with no minimum too.
-pub proof fn minimum_overdraws_no_account(pool: Pool, opt_out: OptOut, refusal: Refusal) {
-  require explains_refusal(pool, opt_out, refusal)
-
-  claim if refusal is :overdrawn(ids) {
-    every id in ids { plain_balance(pool, opt_out, id) < 0 }
-  }
-
-  prove every id: AccountId {
-    if not opt_out.allow_negative and would_end_negative(pool, opt_out, id) {
-      plain_balance(pool, opt_out, id) < 0
-    }
-  } by {
-    collecting_brings_no_less(pool, opt_out, id, pool.participants.keys())
-  }
-}
-
-// Holding back the small payments under an idle account changes nothing for a sub-header with a
-// bar. Just those accounts are overdrawn that would be with every small payment made.
-pub proof fn idle_accounts_change_no_overdraft(pool: Pool, opt_out: OptOut, id: AccountId) {
-  require not opt_out.allow_negative, pool.participants.has(id)
-
-  claim would_end_negative(pool, opt_out, id)
-    == (due_bar(pool, opt_out, id) is not none
-      and opening_balance(pool, id) + from_children_if(pool, opt_out, true, id) < 0)
-
-  small_payments_take_nothing_away(pool, opt_out, id, pool.participants.keys())
-}
-
-proof fn collecting_brings_no_less(pool: Pool, opt_out: OptOut, id: AccountId, ids: [AccountId]) {
-  decreases (10 - level_of(pool, id), ids.size)
-
-  claim due_from_if(pool, opt_out, true, id, ids) >= plain_from(pool, opt_out, id, ids)
-
-  if ids.last() is some(child) {
-    collecting_brings_no_less(pool, opt_out, id, ids[..ids.size - 1])
-    if pool.participants.has(child) and parent_in(pool, child) == id {
-      collecting_brings_no_less(pool, opt_out, child, pool.participants.keys())
-    }
-  }
-}
-
-pub proof fn plan_reads_back_from_json(plan: Plan) {
-  claim json.try_decode<Plan>(json.encode(plan)) == plan
-
-  // `==` would let the balances and the held-back sweeps change their order.
-  claim json.is_copy(json.try_decode<Plan>(json.encode(plan)), plan)
 }

@@ -1,0 +1,133 @@
+// Which small payments are made, and what a minimum transfer can't change.
+
+part of sweeps
+
+proof fn due_plan_makes_just_the_small_payments_that_help(pool: Pool, opt_out: OptOut, plan: Plan) {
+  require is_due_plan(pool, opt_out, plan)
+
+  claim pays_small_sweeps_only_against_overdrafts(pool, opt_out, plan)
+  claim holds_no_small_payment_that_helps(pool, opt_out, plan)
+
+  prove every each in plan.instructions {
+    if each.amount < pool.minimum_transfer and goes_up(pool, each) {
+      not opt_out.allow_negative and helps_short_sub_header(pool, opt_out, each.from)
+    }
+  } by {
+    collected_payment_helps(pool, opt_out, each.from)
+  }
+
+  // An account that has something to pay with no small payment made isn't idle.
+  prove every id, held in plan.held_back {
+    if held.reason == :below_minimum and held.instruction.from == id {
+      not helps_short_sub_header(pool, opt_out, id)
+    }
+  } by {
+    collected_payment_helps(pool, opt_out, id)
+    small_payments_take_nothing_away(pool, opt_out, id, pool.participants.keys())
+  }
+}
+
+proof fn collected_payment_helps(pool: Pool, opt_out: OptOut, id: AccountId) {
+  decreases level_of(pool, id)
+
+  spec parent = parent_in(pool, id)
+  claim helps_short_sub_header(pool, opt_out, id)
+    == (pool.participants.has(id) and is_collecting(pool, opt_out, parent))
+
+  if pool.participants.has(id) {
+    collected_payment_helps(pool, opt_out, parent)
+    blocker_is_nearest(pool, id, parent)
+  }
+}
+
+pub proof fn small_payments_take_nothing_away(
+  pool: Pool,
+  opt_out: OptOut,
+  id: AccountId,
+  ids: [AccountId],
+) {
+  decreases (10 - level_of(pool, id), ids.size)
+
+  claim due_from_if(pool, opt_out, true, id, ids) >= due_from_if(pool, opt_out, false, id, ids)
+
+  if ids.last() is some(child) {
+    small_payments_take_nothing_away(pool, opt_out, id, ids[..ids.size - 1])
+    if pool.participants.has(child) and parent_in(pool, child) == id {
+      small_payments_take_nothing_away(pool, opt_out, child, pool.participants.keys())
+    }
+  }
+}
+
+// Holding back the small payments under an idle account changes nothing for a sub-header with a
+// bar. Just those accounts are overdrawn that would be with every small payment made.
+pub proof fn idle_accounts_change_no_overdraft(pool: Pool, opt_out: OptOut, id: AccountId) {
+  require not opt_out.allow_negative, pool.participants.has(id)
+
+  claim would_end_negative(pool, opt_out, id)
+    == (due_bar(pool, opt_out, id) is not none
+      and opening_balance(pool, id) + from_children_if(pool, opt_out, true, id) < 0)
+
+  small_payments_take_nothing_away(pool, opt_out, id, pool.participants.keys())
+}
+
+// A plan or a refusal depends on the minimum only through these four.
+pub proof fn minimum_of_0_or_1_changes_nothing(pool: Pool, opt_out: OptOut, id: AccountId) {
+  require pool.minimum_transfer <= 1
+
+  claim due_reason(pool, opt_out, id) == due_bar(pool, opt_out, id)
+  claim due_excess(pool, opt_out, id) == plain_excess(pool, opt_out, id)
+  claim due_payment(pool, opt_out, id) == plain_payment(pool, opt_out, id)
+  claim due_balance(pool, opt_out, id) == plain_balance(pool, opt_out, id)
+
+  nothing_is_skipped(pool, opt_out, is_collecting(pool, opt_out, id), id, pool.participants.keys())
+}
+
+proof fn nothing_is_skipped(
+  pool: Pool,
+  opt_out: OptOut,
+  collects_all: Bool,
+  id: AccountId,
+  ids: [AccountId],
+) {
+  require pool.minimum_transfer <= 1
+  decreases (10 - level_of(pool, id), ids.size)
+
+  claim due_from_if(pool, opt_out, collects_all, id, ids) == plain_from(pool, opt_out, id, ids)
+
+  if ids.last() is some(child) {
+    nothing_is_skipped(pool, opt_out, collects_all, id, ids[..ids.size - 1])
+    if pool.participants.has(child) and parent_in(pool, child) == id {
+      nothing_is_skipped(pool, opt_out, collects_all, child, pool.participants.keys())
+    }
+  }
+}
+
+// An account that's refused as overdrawn would end negative with no minimum too.
+pub proof fn minimum_overdraws_no_account(pool: Pool, opt_out: OptOut, refusal: Refusal) {
+  require explains_refusal(pool, opt_out, refusal)
+
+  claim if refusal is :overdrawn(ids) {
+    every id in ids { plain_balance(pool, opt_out, id) < 0 }
+  }
+
+  prove every id: AccountId {
+    if not opt_out.allow_negative and would_end_negative(pool, opt_out, id) {
+      plain_balance(pool, opt_out, id) < 0
+    }
+  } by {
+    collecting_brings_no_less(pool, opt_out, id, pool.participants.keys())
+  }
+}
+
+proof fn collecting_brings_no_less(pool: Pool, opt_out: OptOut, id: AccountId, ids: [AccountId]) {
+  decreases (10 - level_of(pool, id), ids.size)
+
+  claim due_from_if(pool, opt_out, true, id, ids) >= plain_from(pool, opt_out, id, ids)
+
+  if ids.last() is some(child) {
+    collecting_brings_no_less(pool, opt_out, id, ids[..ids.size - 1])
+    if pool.participants.has(child) and parent_in(pool, child) == id {
+      collecting_brings_no_less(pool, opt_out, child, pool.participants.keys())
+    }
+  }
+}
