@@ -2,20 +2,8 @@
 
 part of sweeps
 
+// `sweep` and `sweep_with_opt_out` have the claims about this, and their proofs read its body.
 fn Pool.build_plan(self, opt_out: OptOut) -> Plan fails Refusal {
-  claim if succeeds { conserves_total(self, result) }
-  claim if succeeds and not opt_out.allow_negative { leaves_no_participant_negative(self, result) }
-  claim if succeeds and not opt_out.allow_negative { never_overdraws(self, result) }
-  claim if succeeds and not opt_out.allow_blocked_pairs { joins_no_blocked_pair(self, result) }
-  claim if succeeds and not opt_out.allow_blocked_pairs {
-    sweeps_nothing_blocked_above(self, result)
-  }
-
-  claim if succeeds { follows_the_rules(self, opt_out, result) }
-  claim succeeds == can_be_swept(self, opt_out)
-  claim if fails refusal { explains_refusal(self, opt_out, refusal) }
-  claim if fails :overdrawn(ids) { start_negative_or_have_children(self, ids) }
-
   sheet = @worksheet(opt_out)
   if not opt_out.allow_negative {
     overdrawn = @overdrawn_accounts(sheet)
