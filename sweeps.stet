@@ -12,7 +12,8 @@ import maps
 // The code that works out a plan.
 part planner/plan, planner/worksheet, planner/bars, planner/names
 
-// The terms that the claims are written in.
+// The terms that the claims are written in. They restate the rules, and call none of the code that
+// they check.
 part spec/promises, spec/due_plan, spec/due_sweeps, spec/accounts, spec/planner
 part spec/no_minimum
 
@@ -58,7 +59,7 @@ pub type Pool {
 }
   claim @minimum_transfer >= 0
   claim not @participants.has(@header.id)
-  claim every _, participant in @participants { participant.sweep_fits() }
+  claim every _, participant in @participants { is_in_reach_of_target(participant) }
 
   // No list can be checked against a blank name.
   claim not is_blank_name(@header.entity)
@@ -71,7 +72,7 @@ pub type Pool {
       and @participants.position(place.parent) is some(parent_position)
       and parent_position < position
       and place.level - 1 == (@nested.get(place.parent)?.level else 1)
-      and 2 <= place.level <= deepest_level
+      and 2 <= place.level <= last_level()
   }
 
   // A sweep that's barred stays barred: no method takes back a pair, or gives an account another

@@ -96,6 +96,10 @@ fn Pool.held_back(self, sheet: Worksheet) -> Map<AccountId, HeldBack> {
   held_back
 }
 
+// Each level pays its parents in a round of its own, from the deepest in round 0. Then this last
+// round funds every level.
+const funding_round = deepest_level
+
 fn Pool.instructions(self, sheet: Worksheet) -> List<Instruction> {
   proved require is_worked_out(self, sheet), every_sweep_fits(sheet)
   claim are_due_instructions(self, sheet.opt_out, result)
@@ -111,12 +115,12 @@ fn Pool.instructions(self, sheet: Worksheet) -> List<Instruction> {
     } else {
       own_round is some(number)
         and number == due_round(self, sheet.opt_out, account_at(self, at))
-        and number <= 10
+        and number <= last_round()
     }
   }
 
   var instructions = List<Instruction>()
-  for round in 0..deepest_level + 1 {
+  for round in 0..funding_round + 1 {
     // Each round starts with all the earlier ones paid.
     invariant are_paid_up_to(self, sheet.opt_out, instructions, round, 0)
 
@@ -137,13 +141,12 @@ fn Pool.instructions(self, sheet: Worksheet) -> List<Instruction> {
   instructions
 }
 
-// When a sweep is paid, if it is. Each level pays its parents in a round of its own, from the
-// deepest, and then one more round funds every level.
+// When a sweep is paid, if it is.
 fn round_of(link: Link, reason: Reason?, excess: i128) -> u8? {
   proved require 1 <= link.level <= deepest_level
 
   if excess == 0 or reason is not none { return none }
-  u8(if excess > 0 { deepest_level - link.level } else { deepest_level })
+  u8(if excess > 0 { deepest_level - link.level } else { funding_round })
 }
 
 fn Pool.instruction(self, at: Int, link: Link, excess: Int) -> Instruction {

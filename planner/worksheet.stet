@@ -214,7 +214,7 @@ fn Rule.target(self) -> Int {
 fn Participant.excess(self) -> i128 { i128(@balance) - @rule.target() }
 
 fn Participant.sweep_fits(self) -> Bool {
-  claim result == (-Int.max_value() <= @balance - wanted_balance(self) <= Int.max_value())
+  claim result == is_in_reach_of_target(self)
 
   @excess().abs() <= Int.max_value()
 }

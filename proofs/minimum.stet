@@ -46,7 +46,7 @@ pub proof fn small_payments_take_nothing_away(
   id: AccountId,
   ids: [AccountId],
 ) {
-  decreases (10 - level_of(pool, id), ids.size)
+  decreases (levels_below(pool, id), ids.size)
 
   claim due_from_if(pool, opt_out, true, id, ids) >= due_from_if(pool, opt_out, false, id, ids)
 
@@ -90,7 +90,7 @@ proof fn nothing_is_skipped(
   ids: [AccountId],
 ) {
   require pool.minimum_transfer <= 1
-  decreases (10 - level_of(pool, id), ids.size)
+  decreases (levels_below(pool, id), ids.size)
 
   claim due_from_if(pool, opt_out, collects_all, id, ids) == plain_from(pool, opt_out, id, ids)
 
@@ -120,7 +120,7 @@ pub proof fn minimum_overdraws_no_account(pool: Pool, opt_out: OptOut, refusal: 
 }
 
 proof fn collecting_brings_no_less(pool: Pool, opt_out: OptOut, id: AccountId, ids: [AccountId]) {
-  decreases (10 - level_of(pool, id), ids.size)
+  decreases (levels_below(pool, id), ids.size)
 
   claim due_from_if(pool, opt_out, true, id, ids) >= plain_from(pool, opt_out, id, ids)
 

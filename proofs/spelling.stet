@@ -161,7 +161,7 @@ proof fn same_from_children(
     due_bar(pool, opt_out, each) == due_bar(other, opt_out, each)
   }
 
-  decreases (10 - level_of(pool, id), ids.size)
+  decreases (levels_below(pool, id), ids.size)
 
   claim due_from_if(pool, opt_out, collects_all, id, ids)
     == due_from_if(other, opt_out, collects_all, id, ids)

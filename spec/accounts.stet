@@ -10,12 +10,21 @@ pub spec fn fault_in(
   parent: AccountId,
 ) -> BadAccount? {
   if id == pool.header.id or pool.participants.has(id) { return :duplicate(id) }
-  if not participant.sweep_fits() { return :sweep_too_large(id) }
+  if not is_in_reach_of_target(participant) { return :sweep_too_large(id) }
   if parent != pool.header.id and not pool.participants.has(parent) { return :unknown_parent(id) }
-  if level_of(pool, parent) >= 10 { return :too_deep(id) }
+  if level_of(pool, parent) >= last_level() { return :too_deep(id) }
   if is_blank_name(participant.entity) { return :blank_entity(id) }
   none
 }
+
+// The gap between the participant's own balance and its target fits in an Int, in either direction.
+spec fn is_in_reach_of_target(participant: Participant) -> Bool {
+  -Int.max_value() <= participant.balance - wanted_balance(participant) <= Int.max_value()
+}
+
+// The deepest level that README.md allows. It's apart from the code's `deepest_level`, so that a
+// slip in that breaks a proof.
+spec fn last_level() -> Int { 10 }
 
 pub spec fn is_account(pool: Pool, id: AccountId) -> Bool {
   id == pool.header.id or pool.participants.has(id)
@@ -28,6 +37,9 @@ pub spec fn parent_in(pool: Pool, id: AccountId) -> AccountId {
 pub spec fn level_of(pool: Pool, id: AccountId) -> Int {
   if id == pool.header.id { 0 } else { pool.nested.get(id)?.level else 1 }
 }
+
+// How many levels there's room for under an account.
+spec fn levels_below(pool: Pool, id: AccountId) -> Int { last_level() - level_of(pool, id) }
 
 // `above` is the account's parent, or its parent's parent, and so on up to the header.
 pub spec fn is_above(pool: Pool, above: AccountId, id: AccountId) -> Bool {

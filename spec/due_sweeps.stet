@@ -47,7 +47,7 @@ pub spec fn due_from_if(
   id: AccountId,
   ids: [AccountId],
 ) -> Int {
-  decreases (10 - level_of(pool, id), ids.size)
+  decreases (levels_below(pool, id), ids.size)
 
   child = ids.last() else return 0
   from_others = due_from_if(pool, opt_out, collects_all, id, ids[..ids.size - 1])

@@ -19,7 +19,7 @@ pub spec fn plain_excess(pool: Pool, opt_out: OptOut, id: AccountId) -> Int {
 }
 
 pub spec fn plain_from(pool: Pool, opt_out: OptOut, id: AccountId, ids: [AccountId]) -> Int {
-  decreases (10 - level_of(pool, id), ids.size)
+  decreases (levels_below(pool, id), ids.size)
 
   child = ids.last() else return 0
   from_others = plain_from(pool, opt_out, id, ids[..ids.size - 1])

@@ -15,7 +15,7 @@ spec fn is_link(pool: Pool, at: Int, link: Link) -> Bool {
   (0 <= link.parent < at or link.parent == pool.participants.size)
     and account_at(pool, link.parent) == parent_in(pool, id)
     and link.level == level_of(pool, id)
-    and 1 <= link.level <= 10
+    and 1 <= link.level <= last_level()
 }
 
 spec fn key_of(entity: Entity) -> EntityKey { EntityKey { bytes: plain_spelling(entity) } }
@@ -80,8 +80,11 @@ spec fn every_sweep_fits(sheet: Worksheet) -> Bool {
   }
 }
 
+// The rounds count from 0, with one for each level and then one for all the payments from a parent.
+spec fn last_round() -> Int { last_level() }
+
 spec fn due_round(pool: Pool, opt_out: OptOut, id: AccountId) -> Int {
-  if due_payment(pool, opt_out, id) > 0 { 10 - level_of(pool, id) } else { 10 }
+  if due_payment(pool, opt_out, id) > 0 { levels_below(pool, id) } else { last_round() }
 }
 
 // The account is due to sweep, in an earlier round or from an earlier position in this one.
