@@ -10,7 +10,7 @@ import json { Json }
 import maps
 
 // The code that works out a plan.
-part planner/plan, planner/worksheet, planner/bars, planner/names
+part planner/worksheet, planner/bars, planner/names, planner/minimum, planner/plan
 
 // The terms that the claims are written in. They restate the rules, and call none of the code that
 // they check.

@@ -1,31 +1,32 @@
-// Finds the sweeps that a blocked pair, or a target below zero, rules out.
+// Finds the bars, which are the blocked pairs and targets below zero that hold a sweep back
+// whatever its amount.
 
 part of sweeps
 
-// A bar is a reason to hold back a participant's sweep whatever its amount.
+// Each participant's bar, if it has one. A block comes before a target below zero.
 fn Pool.bars(self, links: [Link], opt_out: OptOut) -> List<Reason?> {
   proved require are_links(self, links)
   claim are_due_bars(self, opt_out, result)
 
-  var reasons: List<Reason?> = if opt_out.allow_blocked_pairs {
+  var bars: List<Reason?> = if opt_out.allow_blocked_pairs {
     List.filled(links.size, none)
   } else {
     @blocks(links)
   }
 
   for at in 0..links.size {
-    invariant reasons.size == links.size
-    invariant every i in 0..at { reasons[i] == due_bar(self, opt_out, account_at(self, i)) }
+    invariant bars.size == links.size
+    invariant every i in 0..at { bars[i] == due_bar(self, opt_out, account_at(self, i)) }
     invariant every i in at..links.size {
-      reasons[i]
+      bars[i]
         == if opt_out.allow_blocked_pairs { none } else { due_block(self, account_at(self, i)) }
     }
 
     is_too_low = not opt_out.allow_negative and @participants.value_at(at).rule.target() < 0
-    if is_too_low and reasons[at] is none { reasons[at] = :target_below_zero }
+    if is_too_low and bars[at] is none { bars[at] = :target_below_zero }
   }
 
-  reasons
+  bars
 }
 
 // How the list blocks each participant, if it does.

@@ -29,11 +29,11 @@ fn Pool.overdrawn_accounts(self, sheet: Worksheet) -> List<AccountId> {
   claim result == @participants.keys().filter(id => would_end_negative(self, sheet.opt_out, id))
 
   var overdrawn = List<AccountId>()
-  for at, reason in sheet.reasons {
+  for at, is_held in sheet.are_held {
     invariant overdrawn
       == @participants.keys()[..at].filter(id => would_end_negative(self, sheet.opt_out, id))
 
-    if final_balance(@participants.value_at(at), reason, sheet.excesses[at]) < 0 {
+    if final_balance(@participants.value_at(at), is_held, sheet.excesses[at]) < 0 {
       overdrawn.push(@participants.key_at(at))
     }
   }
@@ -42,10 +42,10 @@ fn Pool.overdrawn_accounts(self, sheet: Worksheet) -> List<AccountId> {
 }
 
 // A participant whose sweep is held back keeps its excess.
-fn final_balance(participant: Participant, reason: Reason?, excess: i128) -> i128 {
+fn final_balance(participant: Participant, is_held: Bool, excess: i128) -> i128 {
   proved require magnitude(excess) <= excess_limit()
 
-  participant.rule.target() + if reason is none { 0 } else { excess }
+  participant.rule.target() + if is_held { excess } else { 0 }
 }
 
 // It's none if a balance doesn't fit.
@@ -58,16 +58,16 @@ fn Pool.balances(self, sheet: Worksheet) -> Map<AccountId, Int>? {
 
   var balances = Map<AccountId, Int>()
   balances.reserve(sheet.excesses.size)
-  for at, reason in sheet.reasons {
+  for at, is_held in sheet.are_held {
     invariant balances.keys() == @participants.keys()[..at]
     invariant every id, balance in balances { balance == due_balance(self, sheet.opt_out, id) }
     invariant every i in 0..at { fits(due_balance(self, sheet.opt_out, account_at(self, i))) }
 
-    balance = final_balance(@participants.value_at(at), reason, sheet.excesses[at])
+    balance = final_balance(@participants.value_at(at), is_held, sheet.excesses[at])
     balances[@participants.key_at(at)] = try Int.of(balance)
   }
 
-  balances[@header.id] = try Int.of(sheet.excesses[sheet.reasons.size])
+  balances[@header.id] = try Int.of(sheet.excesses[sheet.links.size])
   balances
 }
 
@@ -84,10 +84,11 @@ fn Pool.held_back(self, sheet: Worksheet) -> Map<AccountId, HeldBack> {
     }
 
     invariant every i in 0..at {
-      held_back.has(account_at(self, i)) or sheet.excesses[i] == 0 or sheet.reasons[i] is none
+      held_back.has(account_at(self, i)) or sheet.excesses[i] == 0 or not sheet.are_held[i]
     }
 
-    if sheet.excesses[at] != 0 and sheet.reasons[at] is some(reason) {
+    if sheet.excesses[at] != 0 and sheet.are_held[at] {
+      reason = sheet.bars[at] else :below_minimum
       instruction = @instruction(at, link, Int(sheet.excesses[at]))
       held_back[@participants.key_at(at)] = HeldBack { instruction, reason }
     }
@@ -107,7 +108,7 @@ fn Pool.instructions(self, sheet: Worksheet) -> List<Instruction> {
 
   rounds = List.filled_by(
     sheet.links.size,
-    at => round_of(sheet.links[at], sheet.reasons[at], sheet.excesses[at]),
+    at => round_of(sheet.links[at], sheet.are_held[at], sheet.excesses[at]),
   )
   prove every at, own_round in rounds {
     if due_payment(self, sheet.opt_out, account_at(self, at)) == 0 {
@@ -142,10 +143,10 @@ fn Pool.instructions(self, sheet: Worksheet) -> List<Instruction> {
 }
 
 // When a sweep is paid, if it is.
-fn round_of(link: Link, reason: Reason?, excess: i128) -> u8? {
+fn round_of(link: Link, is_held: Bool, excess: i128) -> u8? {
   proved require 1 <= link.level <= deepest_level
 
-  if excess == 0 or reason is not none { return none }
+  if excess == 0 or is_held { return none }
   u8(if excess > 0 { deepest_level - link.level } else { funding_round })
 }
 

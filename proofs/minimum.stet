@@ -48,7 +48,8 @@ pub proof fn small_payments_take_nothing_away(
 ) {
   decreases (levels_below(pool, id), ids.size)
 
-  claim due_from_if(pool, opt_out, true, id, ids) >= due_from_if(pool, opt_out, false, id, ids)
+  claim due_from_if(pool, opt_out, :collect_all, id, ids)
+    >= due_from_if(pool, opt_out, :collect_none, id, ids)
 
   if ids.last() is some(child) {
     small_payments_take_nothing_away(pool, opt_out, id, ids[..ids.size - 1])
@@ -65,7 +66,7 @@ pub proof fn idle_accounts_change_no_overdraft(pool: Pool, opt_out: OptOut, id: 
 
   claim would_end_negative(pool, opt_out, id)
     == (due_bar(pool, opt_out, id) is not none
-      and opening_balance(pool, id) + from_children_if(pool, opt_out, true, id) < 0)
+      and opening_balance(pool, id) + from_children_if(pool, opt_out, :collect_all, id) < 0)
 
   small_payments_take_nothing_away(pool, opt_out, id, pool.participants.keys())
 }
@@ -79,25 +80,25 @@ pub proof fn minimum_of_0_or_1_changes_nothing(pool: Pool, opt_out: OptOut, id: 
   claim due_payment(pool, opt_out, id) == plain_payment(pool, opt_out, id)
   claim due_balance(pool, opt_out, id) == plain_balance(pool, opt_out, id)
 
-  nothing_is_skipped(pool, opt_out, is_collecting(pool, opt_out, id), id, pool.participants.keys())
+  nothing_is_skipped(pool, opt_out, due_pass(pool, opt_out, id), id, pool.participants.keys())
 }
 
 proof fn nothing_is_skipped(
   pool: Pool,
   opt_out: OptOut,
-  collects_all: Bool,
+  pass: Pass,
   id: AccountId,
   ids: [AccountId],
 ) {
   require pool.minimum_transfer <= 1
   decreases (levels_below(pool, id), ids.size)
 
-  claim due_from_if(pool, opt_out, collects_all, id, ids) == plain_from(pool, opt_out, id, ids)
+  claim due_from_if(pool, opt_out, pass, id, ids) == plain_from(pool, opt_out, id, ids)
 
   if ids.last() is some(child) {
-    nothing_is_skipped(pool, opt_out, collects_all, id, ids[..ids.size - 1])
+    nothing_is_skipped(pool, opt_out, pass, id, ids[..ids.size - 1])
     if pool.participants.has(child) and parent_in(pool, child) == id {
-      nothing_is_skipped(pool, opt_out, collects_all, child, pool.participants.keys())
+      nothing_is_skipped(pool, opt_out, pass, child, pool.participants.keys())
     }
   }
 }
@@ -122,7 +123,7 @@ pub proof fn minimum_overdraws_no_account(pool: Pool, opt_out: OptOut, refusal: 
 proof fn collecting_brings_no_less(pool: Pool, opt_out: OptOut, id: AccountId, ids: [AccountId]) {
   decreases (levels_below(pool, id), ids.size)
 
-  claim due_from_if(pool, opt_out, true, id, ids) >= plain_from(pool, opt_out, id, ids)
+  claim due_from_if(pool, opt_out, :collect_all, id, ids) >= plain_from(pool, opt_out, id, ids)
 
   if ids.last() is some(child) {
     collecting_brings_no_less(pool, opt_out, id, ids[..ids.size - 1])

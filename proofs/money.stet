@@ -57,14 +57,14 @@ proof fn from_children_is_a_sum(pool: Pool, opt_out: OptOut, id: AccountId) {
 
   // A child collects just as its parent does, unless it's idle, and then it pays nothing either
   // way.
-  collects_all = is_collecting(pool, opt_out, id)
+  pass = due_pass(pool, opt_out, id)
   prove every child in pool.participants.keys() {
     if parent_in(pool, child) == id {
-      due_payment(pool, opt_out, child) == payment_if(pool, opt_out, collects_all, child)
+      due_payment(pool, opt_out, child) == payment_if(pool, opt_out, pass, child)
     }
   }
 
-  from_children_if_is_a_sum(pool, opt_out, collects_all, id)
+  from_children_if_is_a_sum(pool, opt_out, pass, id)
 }
 
 // Each account is in the pool just once.

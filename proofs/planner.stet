@@ -2,19 +2,19 @@
 
 part of sweeps
 
-proof fn from_children_if_is_a_sum(pool: Pool, opt_out: OptOut, collects_all: Bool, id: AccountId) {
-  claim from_children_if(pool, opt_out, collects_all, id)
-    == paid_to_if(pool, opt_out, collects_all, id, pool.participants.keys())
+proof fn from_children_if_is_a_sum(pool: Pool, opt_out: OptOut, pass: Pass, id: AccountId) {
+  claim from_children_if(pool, opt_out, pass, id)
+    == paid_to_if(pool, opt_out, pass, id, pool.participants.keys())
 }
 
-proof fn children_come_later(pool: Pool, opt_out: OptOut, collects_all: Bool, at: Int) {
+proof fn children_come_later(pool: Pool, opt_out: OptOut, pass: Pass, at: Int) {
   require 0 <= at < pool.participants.size
 
   spec id = account_at(pool, at)
-  claim from_children_if(pool, opt_out, collects_all, id)
-    == paid_to_if(pool, opt_out, collects_all, id, pool.participants.keys()[at + 1..])
+  claim from_children_if(pool, opt_out, pass, id)
+    == paid_to_if(pool, opt_out, pass, id, pool.participants.keys()[at + 1..])
 
-  from_children_if_is_a_sum(pool, opt_out, collects_all, id)
+  from_children_if_is_a_sum(pool, opt_out, pass, id)
 }
 
 proof fn one_more_paid(

@@ -106,11 +106,10 @@ proof fn same_dues(pool: Pool, other: Pool, opt_out: OptOut) {
     same_blocker(pool, other, id, id)
   }
 
-  prove every id: AccountId, collects_all: Bool {
-    from_children_if(pool, opt_out, collects_all, id)
-      == from_children_if(other, opt_out, collects_all, id)
+  prove every id: AccountId, pass: Pass {
+    from_children_if(pool, opt_out, pass, id) == from_children_if(other, opt_out, pass, id)
   } by {
-    same_from_children(pool, other, opt_out, id, pool.participants.keys(), collects_all)
+    same_from_children(pool, other, opt_out, id, pool.participants.keys(), pass)
   }
 
   prove every id: AccountId {
@@ -126,10 +125,10 @@ proof fn same_dues(pool: Pool, other: Pool, opt_out: OptOut) {
 
 proof fn same_collecting(pool: Pool, other: Pool, opt_out: OptOut, id: AccountId) {
   require have_same_accounts(pool, other)
-  require every each: AccountId, collects_all: Bool {
+  require every each: AccountId, pass: Pass {
     due_bar(pool, opt_out, each) == due_bar(other, opt_out, each)
-      and from_children_if(pool, opt_out, collects_all, each)
-        == from_children_if(other, opt_out, collects_all, each)
+      and from_children_if(pool, opt_out, pass, each)
+        == from_children_if(other, opt_out, pass, each)
   }
 
   decreases level_of(pool, id)
@@ -154,7 +153,7 @@ proof fn same_from_children(
   opt_out: OptOut,
   id: AccountId,
   ids: [AccountId],
-  collects_all: Bool,
+  pass: Pass,
 ) {
   require have_same_accounts(pool, other)
   require every each: AccountId {
@@ -163,13 +162,12 @@ proof fn same_from_children(
 
   decreases (levels_below(pool, id), ids.size)
 
-  claim due_from_if(pool, opt_out, collects_all, id, ids)
-    == due_from_if(other, opt_out, collects_all, id, ids)
+  claim due_from_if(pool, opt_out, pass, id, ids) == due_from_if(other, opt_out, pass, id, ids)
 
   if ids.last() is some(child) {
-    same_from_children(pool, other, opt_out, id, ids[..ids.size - 1], collects_all)
+    same_from_children(pool, other, opt_out, id, ids[..ids.size - 1], pass)
     if pool.participants.has(child) and parent_in(pool, child) == id {
-      same_from_children(pool, other, opt_out, child, pool.participants.keys(), collects_all)
+      same_from_children(pool, other, opt_out, child, pool.participants.keys(), pass)
     }
   }
 }

@@ -31,71 +31,65 @@ pub spec fn blocker_above(pool: Pool, id: AccountId, start: AccountId) -> Accoun
 pub spec fn is_skipped(
   pool: Pool,
   opt_out: OptOut,
-  collects_all: Bool,
+  pass: Pass,
   id: AccountId,
   excess: Int,
 ) -> Bool {
   if excess == 0 or magnitude(excess) >= pool.minimum_transfer { return false }
-  if collects_all and excess > 0 { return false }
+  if pass == :collect_all and excess > 0 { return false }
   opt_out.allow_negative or target_of(pool, id) + excess >= 0
 }
 
 pub spec fn due_from_if(
   pool: Pool,
   opt_out: OptOut,
-  collects_all: Bool,
+  pass: Pass,
   id: AccountId,
   ids: [AccountId],
 ) -> Int {
   decreases (levels_below(pool, id), ids.size)
 
   child = ids.last() else return 0
-  from_others = due_from_if(pool, opt_out, collects_all, id, ids[..ids.size - 1])
+  from_others = due_from_if(pool, opt_out, pass, id, ids[..ids.size - 1])
   is_child = pool.participants.has(child) and parent_in(pool, child) == id
   if not is_child or due_bar(pool, opt_out, child) is not none { return from_others }
 
-  from_its_children = due_from_if(pool, opt_out, collects_all, child, pool.participants.keys())
+  from_its_children = due_from_if(pool, opt_out, pass, child, pool.participants.keys())
   excess = opening_balance(pool, child) + from_its_children - target_of(pool, child)
-  from_others + if is_skipped(pool, opt_out, collects_all, child, excess) { 0 } else { excess }
+  from_others + if is_skipped(pool, opt_out, pass, child, excess) { 0 } else { excess }
 }
 
 // What those two would be if the small payments under the account were all collected, or weren't.
-pub spec fn from_children_if(
-  pool: Pool,
-  opt_out: OptOut,
-  collects_all: Bool,
-  id: AccountId,
-) -> Int {
+pub spec fn from_children_if(pool: Pool, opt_out: OptOut, pass: Pass, id: AccountId) -> Int {
   opaque
 
-  due_from_if(pool, opt_out, collects_all, id, pool.participants.keys())
+  due_from_if(pool, opt_out, pass, id, pool.participants.keys())
 }
 
 // What `due_excess` and `due_payment` would be, in the same two cases.
-pub spec fn excess_if(pool: Pool, opt_out: OptOut, collects_all: Bool, id: AccountId) -> Int {
-  opening_balance(pool, id)
-    + from_children_if(pool, opt_out, collects_all, id)
-    - target_of(pool, id)
+pub spec fn excess_if(pool: Pool, opt_out: OptOut, pass: Pass, id: AccountId) -> Int {
+  opening_balance(pool, id) + from_children_if(pool, opt_out, pass, id) - target_of(pool, id)
 }
 
-pub spec fn payment_if(pool: Pool, opt_out: OptOut, collects_all: Bool, id: AccountId) -> Int {
-  excess = excess_if(pool, opt_out, collects_all, id)
+pub spec fn payment_if(pool: Pool, opt_out: OptOut, pass: Pass, id: AccountId) -> Int {
+  excess = excess_if(pool, opt_out, pass, id)
   is_free = pool.participants.has(id) and due_bar(pool, opt_out, id) is none
-  if is_free and not is_skipped(pool, opt_out, collects_all, id, excess) { excess } else { 0 }
+  if is_free and not is_skipped(pool, opt_out, pass, id, excess) { excess } else { 0 }
 }
 
 // The account has a bar, and would end negative against the default with no small payment made.
-pub spec fn is_short_sub_header(pool: Pool, opt_out: OptOut, id: AccountId) -> Bool {
+pub spec fn is_short(pool: Pool, opt_out: OptOut, id: AccountId) -> Bool {
   pool.participants.has(id)
     and due_bar(pool, opt_out, id) is not none
     and not opt_out.allow_negative
-    and opening_balance(pool, id) + from_children_if(pool, opt_out, false, id) < 0
+    and opening_balance(pool, id) + from_children_if(pool, opt_out, :collect_none, id) < 0
 }
 
 // The account has no sweep paid in either direction, whether all the small payments under it are
 // made or none.
 pub spec fn is_idle(pool: Pool, opt_out: OptOut, id: AccountId) -> Bool {
-  payment_if(pool, opt_out, true, id) == 0 and payment_if(pool, opt_out, false, id) == 0
+  payment_if(pool, opt_out, :collect_all, id) == 0
+    and payment_if(pool, opt_out, :collect_none, id) == 0
 }
 
 // The small payments to this account are made. It's a short sub-header, or it isn't idle and its
@@ -103,17 +97,22 @@ pub spec fn is_idle(pool: Pool, opt_out: OptOut, id: AccountId) -> Bool {
 pub spec fn is_collecting(pool: Pool, opt_out: OptOut, id: AccountId) -> Bool {
   decreases level_of(pool, id)
   claim if result {
-    any short in pool.participants.keys() { is_short_sub_header(pool, opt_out, short) }
+    any short in pool.participants.keys() { is_short(pool, opt_out, short) }
   }
 
   if not pool.participants.has(id) { return false }
-  is_short_sub_header(pool, opt_out, id)
+  is_short(pool, opt_out, id)
     or (not is_idle(pool, opt_out, id) and is_collecting(pool, opt_out, parent_in(pool, id)))
+}
+
+// The pass that an account takes its excess from.
+spec fn due_pass(pool: Pool, opt_out: OptOut, id: AccountId) -> Pass {
+  if is_collecting(pool, opt_out, id) { :collect_all } else { :collect_none }
 }
 
 // The same, from just those of its children that are among `ids`.
 pub spec fn due_from(pool: Pool, opt_out: OptOut, id: AccountId, ids: [AccountId]) -> Int {
-  due_from_if(pool, opt_out, is_collecting(pool, opt_out, id), id, ids)
+  due_from_if(pool, opt_out, due_pass(pool, opt_out, id), id, ids)
 }
 
 // What an account's children pay it, less what it pays them, leaving out any that are held back.
@@ -133,8 +132,7 @@ pub spec fn due_reason(pool: Pool, opt_out: OptOut, id: AccountId) -> Reason? {
   opaque
 
   if due_bar(pool, opt_out, id) is some(reason) { return reason }
-  collects_all = is_collecting(pool, opt_out, id)
-  if is_skipped(pool, opt_out, collects_all, id, due_excess(pool, opt_out, id)) {
+  if is_skipped(pool, opt_out, due_pass(pool, opt_out, id), id, due_excess(pool, opt_out, id)) {
     return :below_minimum
   }
 

@@ -25,9 +25,20 @@ spec fn are_due_bars(pool: Pool, opt_out: OptOut, bars: [Reason?]) -> Bool {
     and every at, bar in bars { bar == due_bar(pool, opt_out, account_at(pool, at)) }
 }
 
-spec fn are_due_reasons(pool: Pool, opt_out: OptOut, reasons: [Reason?]) -> Bool {
-  reasons.size == pool.participants.size
-    and every at, reason in reasons { reason == due_reason(pool, opt_out, account_at(pool, at)) }
+spec fn are_short_accounts(pool: Pool, opt_out: OptOut, are_short: [Bool]) -> Bool {
+  are_short.size == pool.participants.size
+    and every at, each in are_short { each == is_short(pool, opt_out, account_at(pool, at)) }
+}
+
+spec fn are_due_passes(pool: Pool, opt_out: OptOut, passes: [Pass]) -> Bool {
+  passes.size == pool.participants.size
+    and every at, pass in passes { pass == due_pass(pool, opt_out, account_at(pool, at)) }
+}
+
+spec fn are_held_sweeps(pool: Pool, opt_out: OptOut, are_held: [Bool]) -> Bool {
+  are_held.size == pool.participants.size and every at, is_held in are_held {
+    is_held == (due_reason(pool, opt_out, account_at(pool, at)) is not none)
+  }
 }
 
 spec fn are_due_excesses(pool: Pool, opt_out: OptOut, excesses: [i128]) -> Bool {
@@ -44,9 +55,9 @@ spec fn paid_to(pool: Pool, opt_out: OptOut, id: AccountId, ids: [AccountId]) ->
 
 // These are like `are_due_excesses` and `paid_to`, for one pass of the planner, which treats every
 // branch alike.
-spec fn are_excesses_if(pool: Pool, opt_out: OptOut, collects_all: Bool, excesses: [i128]) -> Bool {
+spec fn are_excesses_if(pool: Pool, opt_out: OptOut, pass: Pass, excesses: [i128]) -> Bool {
   excesses.size == pool.participants.size + 1 and every at, excess in excesses {
-    excess == excess_if(pool, opt_out, collects_all, account_at(pool, at))
+    excess == excess_if(pool, opt_out, pass, account_at(pool, at))
       and magnitude(excess) <= excess_limit()
   }
 }
@@ -54,12 +65,12 @@ spec fn are_excesses_if(pool: Pool, opt_out: OptOut, collects_all: Bool, excesse
 spec fn paid_to_if(
   pool: Pool,
   opt_out: OptOut,
-  collects_all: Bool,
+  pass: Pass,
   id: AccountId,
   ids: [AccountId],
 ) -> Int {
   ids.sum(child => if parent_in(pool, child) == id {
-    payment_if(pool, opt_out, collects_all, child)
+    payment_if(pool, opt_out, pass, child)
   } else {
     0
   })
@@ -70,7 +81,8 @@ spec fn excess_limit() -> Int { 1 << 120 }
 
 spec fn is_worked_out(pool: Pool, sheet: Worksheet) -> Bool {
   are_links(pool, sheet.links)
-    and are_due_reasons(pool, sheet.opt_out, sheet.reasons)
+    and are_due_bars(pool, sheet.opt_out, sheet.bars)
+    and are_held_sweeps(pool, sheet.opt_out, sheet.are_held)
     and are_due_excesses(pool, sheet.opt_out, sheet.excesses)
 }
 

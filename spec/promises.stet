@@ -147,13 +147,11 @@ pub spec fn helps_short_sub_header(pool: Pool, opt_out: OptOut, id: AccountId) -
   opaque
 
   any short: AccountId {
-    is_above(pool, short, id)
-      and is_short_sub_header(pool, opt_out, short)
-      and every between: AccountId {
-        if is_above(pool, between, id) and level_of(pool, between) > level_of(pool, short) {
-          not is_idle(pool, opt_out, between)
-        }
+    is_above(pool, short, id) and is_short(pool, opt_out, short) and every between: AccountId {
+      if is_above(pool, between, id) and level_of(pool, between) > level_of(pool, short) {
+        not is_idle(pool, opt_out, between)
       }
+    }
   }
 }
 
