@@ -10,7 +10,7 @@ type Settlement { excesses: List<i128>, passes: List<Pass> }
 
 fn Pool.settle(self, links: [Link], bars: [Reason?], opt_out: OptOut) -> Settlement {
   proved require are_links(self, links), are_due_bars(self, opt_out, bars)
-  claim are_due_excesses(self, opt_out, result.excesses)
+  claim are_excesses(self, result.excesses, id => due_excess(self, opt_out, id))
   claim are_due_passes(self, opt_out, result.passes)
 
   uncollected = @excesses(links, bars, opt_out, :collect_none)
@@ -35,7 +35,7 @@ fn Pool.settle(self, links: [Link], bars: [Reason?], opt_out: OptOut) -> Settlem
 // Whether each participant is short.
 fn Pool.short_accounts(self, bars: [Reason?], uncollected: [i128], opt_out: OptOut) -> List<Bool> {
   proved require are_due_bars(self, opt_out, bars)
-  proved require are_excesses_if(self, opt_out, :collect_none, uncollected)
+  proved require are_excesses(self, uncollected, id => excess_in(self, opt_out, :collect_none, id))
   claim are_short_accounts(self, opt_out, result)
 
   List.filled_by(
@@ -56,8 +56,8 @@ fn Pool.choose_passes(
 ) -> List<Pass> {
   proved require are_links(self, links), are_due_bars(self, opt_out, bars)
   proved require are_short_accounts(self, opt_out, are_short)
-  proved require are_excesses_if(self, opt_out, :collect_none, uncollected)
-  proved require are_excesses_if(self, opt_out, :collect_all, collected)
+  proved require are_excesses(self, uncollected, id => excess_in(self, opt_out, :collect_none, id))
+  proved require are_excesses(self, collected, id => excess_in(self, opt_out, :collect_all, id))
   claim are_due_passes(self, opt_out, result)
 
   var passes = List.filled(links.size, Pass.collect_none)

@@ -42,7 +42,7 @@ fn Pool.worksheet(self, opt_out: OptOut) -> Worksheet {
 
 fn Pool.held_sweeps(self, bars: [Reason?], settlement: Settlement, opt_out: OptOut) -> List<Bool> {
   proved require are_due_bars(self, opt_out, bars)
-  proved require are_due_excesses(self, opt_out, settlement.excesses)
+  proved require are_excesses(self, settlement.excesses, id => due_excess(self, opt_out, id))
   proved require are_due_passes(self, opt_out, settlement.passes)
   claim are_held_sweeps(self, opt_out, result)
 
@@ -92,7 +92,7 @@ fn Pool.links(self) -> List<Link> {
 // They're wide, so that the order of the accounts can't decide whether one fits.
 fn Pool.excesses(self, links: [Link], bars: [Reason?], opt_out: OptOut, pass: Pass) -> List<i128> {
   proved require are_links(self, links), are_due_bars(self, opt_out, bars)
-  claim are_excesses_if(self, opt_out, pass, result)
+  claim are_excesses(self, result, id => excess_in(self, opt_out, pass, id))
 
   var excesses = @participants.map((_, participant) => participant.excess())
   excesses.push(@header.balance)
@@ -106,7 +106,7 @@ fn Pool.excesses(self, links: [Link], bars: [Reason?], opt_out: OptOut, pass: Pa
       excess
         == opening_balance(self, id)
           - target_of(self, id)
-          + paid_to_if(self, opt_out, pass, id, @participants.keys()[at..])
+          + paid_to(self, opt_out, pass, id, @participants.keys()[at..])
     }
 
     // Settling an account only moves its excess, so none can grow past what they all started with.
@@ -115,8 +115,19 @@ fn Pool.excesses(self, links: [Link], bars: [Reason?], opt_out: OptOut, pass: Pa
     invariant every excess in excesses { magnitude(excess) <= excess_limit() }
 
     proof children_come_later(self, opt_out, pass, at)
-    prove excesses[at] == excess_if(self, opt_out, pass, account_at(self, at))
-    prove @participants.keys()[at..] == [account_at(self, at)] + @participants.keys()[at + 1..]
+    prove excesses[at] == excess_in(self, opt_out, pass, account_at(self, at))
+    prove every id: AccountId {
+      paid_to(self, opt_out, pass, id, @participants.keys()[at..])
+        == paid_to(self, opt_out, pass, id, @participants.keys()[at + 1..])
+          + if id == account_at(self, links[at].parent) {
+            payment_in(self, opt_out, pass, account_at(self, at))
+          } else {
+            0
+          }
+    } by {
+      one_more_settled(self, opt_out, pass, at, id)
+    }
+
     prove every i in 0..at {
       magnitude(excesses[i]) <= excesses[..at].sum(excess => magnitude(excess))
     }
@@ -124,13 +135,6 @@ fn Pool.excesses(self, links: [Link], bars: [Reason?], opt_out: OptOut, pass: Pa
     if bars[at] is none and not @is_too_small(at, excesses[at], opt_out, pass) {
       excesses[links[at].parent] += excesses[at]
     }
-  }
-
-  prove every i in 0..links.size + 1 {
-    paid_to_if(self, opt_out, pass, account_at(self, i), @participants.keys())
-      == from_children_if(self, opt_out, pass, account_at(self, i))
-  } by {
-    from_children_if_is_a_sum(self, opt_out, pass, account_at(self, i))
   }
 
   excesses

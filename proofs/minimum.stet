@@ -40,7 +40,7 @@ proof fn collected_payment_helps(pool: Pool, opt_out: OptOut, id: AccountId) {
   }
 }
 
-pub proof fn small_payments_take_nothing_away(
+proof fn small_payments_take_nothing_away(
   pool: Pool,
   opt_out: OptOut,
   id: AccountId,
@@ -48,12 +48,12 @@ pub proof fn small_payments_take_nothing_away(
 ) {
   decreases (levels_below(pool, id), ids.size)
 
-  claim due_from_if(pool, opt_out, :collect_all, id, ids)
-    >= due_from_if(pool, opt_out, :collect_none, id, ids)
+  claim paid_to(pool, opt_out, :collect_all, id, ids)
+    >= paid_to(pool, opt_out, :collect_none, id, ids)
 
   if ids.last() is some(child) {
     small_payments_take_nothing_away(pool, opt_out, id, ids[..ids.size - 1])
-    if pool.participants.has(child) and parent_in(pool, child) == id {
+    if is_child(pool, child, id) {
       small_payments_take_nothing_away(pool, opt_out, child, pool.participants.keys())
     }
   }
@@ -66,7 +66,7 @@ pub proof fn idle_accounts_change_no_overdraft(pool: Pool, opt_out: OptOut, id: 
 
   claim would_end_negative(pool, opt_out, id)
     == (due_bar(pool, opt_out, id) is not none
-      and opening_balance(pool, id) + from_children_if(pool, opt_out, :collect_all, id) < 0)
+      and target_of(pool, id) + excess_in(pool, opt_out, :collect_all, id) < 0)
 
   small_payments_take_nothing_away(pool, opt_out, id, pool.participants.keys())
 }
@@ -93,11 +93,11 @@ proof fn nothing_is_skipped(
   require pool.minimum_transfer <= 1
   decreases (levels_below(pool, id), ids.size)
 
-  claim due_from_if(pool, opt_out, pass, id, ids) == plain_from(pool, opt_out, id, ids)
+  claim paid_to(pool, opt_out, pass, id, ids) == plain_from(pool, opt_out, id, ids)
 
   if ids.last() is some(child) {
     nothing_is_skipped(pool, opt_out, pass, id, ids[..ids.size - 1])
-    if pool.participants.has(child) and parent_in(pool, child) == id {
+    if is_child(pool, child, id) {
       nothing_is_skipped(pool, opt_out, pass, child, pool.participants.keys())
     }
   }
@@ -123,11 +123,11 @@ pub proof fn minimum_overdraws_no_account(pool: Pool, opt_out: OptOut, refusal: 
 proof fn collecting_brings_no_less(pool: Pool, opt_out: OptOut, id: AccountId, ids: [AccountId]) {
   decreases (levels_below(pool, id), ids.size)
 
-  claim due_from_if(pool, opt_out, :collect_all, id, ids) >= plain_from(pool, opt_out, id, ids)
+  claim paid_to(pool, opt_out, :collect_all, id, ids) >= plain_from(pool, opt_out, id, ids)
 
   if ids.last() is some(child) {
     collecting_brings_no_less(pool, opt_out, id, ids[..ids.size - 1])
-    if pool.participants.has(child) and parent_in(pool, child) == id {
+    if is_child(pool, child, id) {
       collecting_brings_no_less(pool, opt_out, child, pool.participants.keys())
     }
   }

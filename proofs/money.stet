@@ -11,13 +11,16 @@ proof fn due_plan_keeps_the_total(pool: Pool, opt_out: OptOut, plan: Plan) {
   ids = pool.participants.keys()
   accounts = ids + [pool.header.id]
 
-  // Whatever an account pays, its parent receives.
   prove every id in accounts {
-    due_from_children(pool, opt_out, id) == paid_to(pool, opt_out, id, ids)
+    due_balance(pool, opt_out, id)
+      == opening_balance(pool, id)
+        + due_from_children(pool, opt_out, id)
+        - due_payment(pool, opt_out, id)
   } by {
-    from_children_is_a_sum(pool, opt_out, id)
+    due_balance_adds_up(pool, opt_out, id)
   }
 
+  // Whatever an account pays, its parent receives.
   prove every child in ids {
     due_payment(pool, opt_out, child) == accounts.sum(id => if parent_in(pool, child) == id {
       due_payment(pool, opt_out, child)
@@ -52,19 +55,33 @@ proof fn due_plan_keeps_the_total(pool: Pool, opt_out: OptOut, plan: Plan) {
     == ids.sum(id => opening_balance(pool, id))
 }
 
-proof fn from_children_is_a_sum(pool: Pool, opt_out: OptOut, id: AccountId) {
-  claim due_from_children(pool, opt_out, id) == paid_to(pool, opt_out, id, pool.participants.keys())
+// What an account's children are due to pay it, less what it's due to pay them.
+pub spec fn due_from_children(pool: Pool, opt_out: OptOut, id: AccountId) -> Int {
+  opaque
 
-  // A child collects just as its parent does, unless it's idle, and then it pays nothing either
-  // way.
+  pool.participants.keys()
+    .sum(child => if parent_in(pool, child) == id { due_payment(pool, opt_out, child) } else { 0 })
+}
+
+// The accounts follow different passes, but their figures still add up.
+proof fn due_balance_adds_up(pool: Pool, opt_out: OptOut, id: AccountId) {
+  claim due_balance(pool, opt_out, id)
+    == opening_balance(pool, id)
+      + due_from_children(pool, opt_out, id)
+      - due_payment(pool, opt_out, id)
+
+  // A child collects just as its parent does, unless it has a bar or is idle, and then it pays
+  // nothing either way.
   pass = due_pass(pool, opt_out, id)
   prove every child in pool.participants.keys() {
     if parent_in(pool, child) == id {
-      due_payment(pool, opt_out, child) == payment_if(pool, opt_out, pass, child)
+      due_payment(pool, opt_out, child) == payment_in(pool, opt_out, pass, child)
     }
   }
 
-  from_children_if_is_a_sum(pool, opt_out, pass, id)
+  paid_to_is_a_sum(pool, opt_out, pass, id, pool.participants.keys())
+  prove due_from_children(pool, opt_out, id)
+    == paid_to(pool, opt_out, pass, id, pool.participants.keys())
 }
 
 // Each account is in the pool just once.
@@ -104,7 +121,6 @@ proof fn inflow_is_due(pool: Pool, opt_out: OptOut, instructions: [Instruction],
     child => due_inflow(pool, opt_out, child, id),
   )
 
-  from_children_is_a_sum(pool, opt_out, id)
   sum_at_one_id(pool, id, due_payment(pool, opt_out, id))
 }
 

@@ -2,19 +2,51 @@
 
 part of sweeps
 
-proof fn from_children_if_is_a_sum(pool: Pool, opt_out: OptOut, pass: Pass, id: AccountId) {
-  claim from_children_if(pool, opt_out, pass, id)
-    == paid_to_if(pool, opt_out, pass, id, pool.participants.keys())
+// `paid_to` can't be written as this sum, since a spec function can't recurse inside a closure.
+proof fn paid_to_is_a_sum(
+  pool: Pool,
+  opt_out: OptOut,
+  pass: Pass,
+  id: AccountId,
+  ids: [AccountId],
+) {
+  decreases ids.size
+
+  claim paid_to(pool, opt_out, pass, id, ids) == ids.sum(child => if is_child(pool, child, id) {
+    payment_in(pool, opt_out, pass, child)
+  } else {
+    0
+  })
+
+  if ids.size > 0 {
+    paid_to_is_a_sum(pool, opt_out, pass, id, ids[..ids.size - 1])
+  }
 }
 
 proof fn children_come_later(pool: Pool, opt_out: OptOut, pass: Pass, at: Int) {
   require 0 <= at < pool.participants.size
 
   spec id = account_at(pool, at)
-  claim from_children_if(pool, opt_out, pass, id)
-    == paid_to_if(pool, opt_out, pass, id, pool.participants.keys()[at + 1..])
+  spec ids = pool.participants.keys()
+  claim paid_to(pool, opt_out, pass, id, ids) == paid_to(pool, opt_out, pass, id, ids[at + 1..])
 
-  from_children_if_is_a_sum(pool, opt_out, pass, id)
+  paid_to_is_a_sum(pool, opt_out, pass, id, ids)
+  paid_to_is_a_sum(pool, opt_out, pass, id, ids[at + 1..])
+}
+
+// Settling one more account adds its payment to what its parent gets, and to no other's.
+proof fn one_more_settled(pool: Pool, opt_out: OptOut, pass: Pass, at: Int, id: AccountId) {
+  require 0 <= at < pool.participants.size
+
+  spec next = account_at(pool, at)
+  spec ids = pool.participants.keys()
+  claim paid_to(pool, opt_out, pass, id, ids[at..])
+    == paid_to(pool, opt_out, pass, id, ids[at + 1..])
+      + if parent_in(pool, next) == id { payment_in(pool, opt_out, pass, next) } else { 0 }
+
+  prove ids[at..] == [next] + ids[at + 1..]
+  paid_to_is_a_sum(pool, opt_out, pass, id, ids[at..])
+  paid_to_is_a_sum(pool, opt_out, pass, id, ids[at + 1..])
 }
 
 proof fn one_more_paid(

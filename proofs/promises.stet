@@ -16,9 +16,9 @@ proof fn due_plan_follows_the_rules(pool: Pool, opt_out: OptOut, plan: Plan) {
   }
 
   prove every id: AccountId {
-    net_inflow(plan.instructions, id)
-      == due_from_children(pool, opt_out, id) - due_payment(pool, opt_out, id)
+    opening_balance(pool, id) + net_inflow(plan.instructions, id) == due_balance(pool, opt_out, id)
   } by {
+    due_balance_adds_up(pool, opt_out, id)
     inflow_is_due(pool, opt_out, plan.instructions, id)
   }
 

@@ -107,9 +107,9 @@ proof fn same_dues(pool: Pool, other: Pool, opt_out: OptOut) {
   }
 
   prove every id: AccountId, pass: Pass {
-    from_children_if(pool, opt_out, pass, id) == from_children_if(other, opt_out, pass, id)
+    excess_in(pool, opt_out, pass, id) == excess_in(other, opt_out, pass, id)
   } by {
-    same_from_children(pool, other, opt_out, id, pool.participants.keys(), pass)
+    same_paid_to(pool, other, opt_out, pass, id, pool.participants.keys())
   }
 
   prove every id: AccountId {
@@ -127,8 +127,7 @@ proof fn same_collecting(pool: Pool, other: Pool, opt_out: OptOut, id: AccountId
   require have_same_accounts(pool, other)
   require every each: AccountId, pass: Pass {
     due_bar(pool, opt_out, each) == due_bar(other, opt_out, each)
-      and from_children_if(pool, opt_out, pass, each)
-        == from_children_if(other, opt_out, pass, each)
+      and excess_in(pool, opt_out, pass, each) == excess_in(other, opt_out, pass, each)
   }
 
   decreases level_of(pool, id)
@@ -147,13 +146,13 @@ proof fn same_blocker(pool: Pool, other: Pool, id: AccountId, start: AccountId) 
   if pool.participants.has(start) { same_blocker(pool, other, id, parent_in(pool, start)) }
 }
 
-proof fn same_from_children(
+proof fn same_paid_to(
   pool: Pool,
   other: Pool,
   opt_out: OptOut,
+  pass: Pass,
   id: AccountId,
   ids: [AccountId],
-  pass: Pass,
 ) {
   require have_same_accounts(pool, other)
   require every each: AccountId {
@@ -162,12 +161,12 @@ proof fn same_from_children(
 
   decreases (levels_below(pool, id), ids.size)
 
-  claim due_from_if(pool, opt_out, pass, id, ids) == due_from_if(other, opt_out, pass, id, ids)
+  claim paid_to(pool, opt_out, pass, id, ids) == paid_to(other, opt_out, pass, id, ids)
 
   if ids.last() is some(child) {
-    same_from_children(pool, other, opt_out, id, ids[..ids.size - 1], pass)
-    if pool.participants.has(child) and parent_in(pool, child) == id {
-      same_from_children(pool, other, opt_out, child, pool.participants.keys(), pass)
+    same_paid_to(pool, other, opt_out, pass, id, ids[..ids.size - 1])
+    if is_child(pool, child, id) {
+      same_paid_to(pool, other, opt_out, pass, child, pool.participants.keys())
     }
   }
 }

@@ -34,6 +34,10 @@ pub spec fn parent_in(pool: Pool, id: AccountId) -> AccountId {
   pool.nested.get(id)?.parent else pool.header.id
 }
 
+spec fn is_child(pool: Pool, child: AccountId, id: AccountId) -> Bool {
+  pool.participants.has(child) and parent_in(pool, child) == id
+}
+
 pub spec fn level_of(pool: Pool, id: AccountId) -> Int {
   if id == pool.header.id { 0 } else { pool.nested.get(id)?.level else 1 }
 }

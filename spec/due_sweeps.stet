@@ -1,4 +1,8 @@
-// What each account's sweep should be, and whether it should be paid.
+// What each account's sweep should be, and whether it should be paid. planner/worksheet.stet
+// explains the words.
+//
+// The terms build on each other in four steps: the bars, the sweeps in one pass, the pass that each
+// account follows, and so what's finally due.
 
 part of sweeps
 
@@ -26,55 +30,42 @@ pub spec fn blocker_above(pool: Pool, id: AccountId, start: AccountId) -> Accoun
   if are_blocked(pool, id, parent) { parent } else { blocker_above(pool, id, parent) }
 }
 
-// A sweep of this excess is below the minimum, and isn't needed to keep an account from ending
-// negative.
-pub spec fn is_skipped(
-  pool: Pool,
-  opt_out: OptOut,
-  pass: Pass,
-  id: AccountId,
-  excess: Int,
-) -> Bool {
+// What an account holds over its target in this pass, once its children's sweeps are paid.
+spec fn excess_in(pool: Pool, opt_out: OptOut, pass: Pass, id: AccountId) -> Int {
+  opaque
+
+  decreases (levels_below(pool, id), 1, 0)
+
+  opening_balance(pool, id)
+    + paid_to(pool, opt_out, pass, id, pool.participants.keys())
+    - target_of(pool, id)
+}
+
+// What an account gets in this pass from those of `ids` that are its children, less what it pays
+// them.
+spec fn paid_to(pool: Pool, opt_out: OptOut, pass: Pass, id: AccountId, ids: [AccountId]) -> Int {
+  decreases (levels_below(pool, id), 0, ids.size)
+
+  last = ids.last() else return 0
+  from_last = if is_child(pool, last, id) { payment_in(pool, opt_out, pass, last) } else { 0 }
+  paid_to(pool, opt_out, pass, id, ids[..ids.size - 1]) + from_last
+}
+
+// What an account pays its parent in this pass. It's negative if the parent pays.
+spec fn payment_in(pool: Pool, opt_out: OptOut, pass: Pass, id: AccountId) -> Int {
+  decreases (levels_below(pool, id), 2, 0)
+
+  if not pool.participants.has(id) or due_bar(pool, opt_out, id) is not none { return 0 }
+  excess = excess_in(pool, opt_out, pass, id)
+  if is_skipped(pool, opt_out, pass, id, excess) { 0 } else { excess }
+}
+
+// The minimum holds back a sweep of this excess in this pass. It's below the minimum, and is
+// neither a small payment that the pass makes nor needed to keep its account from ending negative.
+spec fn is_skipped(pool: Pool, opt_out: OptOut, pass: Pass, id: AccountId, excess: Int) -> Bool {
   if excess == 0 or magnitude(excess) >= pool.minimum_transfer { return false }
   if pass == :collect_all and excess > 0 { return false }
   opt_out.allow_negative or target_of(pool, id) + excess >= 0
-}
-
-pub spec fn due_from_if(
-  pool: Pool,
-  opt_out: OptOut,
-  pass: Pass,
-  id: AccountId,
-  ids: [AccountId],
-) -> Int {
-  decreases (levels_below(pool, id), ids.size)
-
-  child = ids.last() else return 0
-  from_others = due_from_if(pool, opt_out, pass, id, ids[..ids.size - 1])
-  is_child = pool.participants.has(child) and parent_in(pool, child) == id
-  if not is_child or due_bar(pool, opt_out, child) is not none { return from_others }
-
-  from_its_children = due_from_if(pool, opt_out, pass, child, pool.participants.keys())
-  excess = opening_balance(pool, child) + from_its_children - target_of(pool, child)
-  from_others + if is_skipped(pool, opt_out, pass, child, excess) { 0 } else { excess }
-}
-
-// What those two would be if the small payments under the account were all collected, or weren't.
-pub spec fn from_children_if(pool: Pool, opt_out: OptOut, pass: Pass, id: AccountId) -> Int {
-  opaque
-
-  due_from_if(pool, opt_out, pass, id, pool.participants.keys())
-}
-
-// What `due_excess` and `due_payment` would be, in the same two cases.
-pub spec fn excess_if(pool: Pool, opt_out: OptOut, pass: Pass, id: AccountId) -> Int {
-  opening_balance(pool, id) + from_children_if(pool, opt_out, pass, id) - target_of(pool, id)
-}
-
-pub spec fn payment_if(pool: Pool, opt_out: OptOut, pass: Pass, id: AccountId) -> Int {
-  excess = excess_if(pool, opt_out, pass, id)
-  is_free = pool.participants.has(id) and due_bar(pool, opt_out, id) is none
-  if is_free and not is_skipped(pool, opt_out, pass, id, excess) { excess } else { 0 }
 }
 
 // The account has a bar, and would end negative against the default with no small payment made.
@@ -82,18 +73,18 @@ pub spec fn is_short(pool: Pool, opt_out: OptOut, id: AccountId) -> Bool {
   pool.participants.has(id)
     and due_bar(pool, opt_out, id) is not none
     and not opt_out.allow_negative
-    and opening_balance(pool, id) + from_children_if(pool, opt_out, :collect_none, id) < 0
+    and target_of(pool, id) + excess_in(pool, opt_out, :collect_none, id) < 0
 }
 
 // The account has no sweep paid in either direction, whether all the small payments under it are
 // made or none.
 pub spec fn is_idle(pool: Pool, opt_out: OptOut, id: AccountId) -> Bool {
-  payment_if(pool, opt_out, :collect_all, id) == 0
-    and payment_if(pool, opt_out, :collect_none, id) == 0
+  payment_in(pool, opt_out, :collect_all, id) == 0
+    and payment_in(pool, opt_out, :collect_none, id) == 0
 }
 
-// The small payments to this account are made. It's a short sub-header, or it isn't idle and its
-// parent collects.
+// The small payments to this account are made. It's short, or it isn't idle and its parent
+// collects.
 pub spec fn is_collecting(pool: Pool, opt_out: OptOut, id: AccountId) -> Bool {
   decreases level_of(pool, id)
   claim if result {
@@ -110,21 +101,9 @@ spec fn due_pass(pool: Pool, opt_out: OptOut, id: AccountId) -> Pass {
   if is_collecting(pool, opt_out, id) { :collect_all } else { :collect_none }
 }
 
-// The same, from just those of its children that are among `ids`.
-pub spec fn due_from(pool: Pool, opt_out: OptOut, id: AccountId, ids: [AccountId]) -> Int {
-  due_from_if(pool, opt_out, due_pass(pool, opt_out, id), id, ids)
-}
-
-// What an account's children pay it, less what it pays them, leaving out any that are held back.
-pub spec fn due_from_children(pool: Pool, opt_out: OptOut, id: AccountId) -> Int {
-  opaque
-
-  due_from(pool, opt_out, id, pool.participants.keys())
-}
-
 // What an account holds over its target once its children's sweeps are paid.
 pub spec fn due_excess(pool: Pool, opt_out: OptOut, id: AccountId) -> Int {
-  opening_balance(pool, id) + due_from_children(pool, opt_out, id) - target_of(pool, id)
+  excess_in(pool, opt_out, due_pass(pool, opt_out, id), id)
 }
 
 // Why a participant's sweep should be held back, if it has one.
@@ -146,5 +125,5 @@ pub spec fn due_payment(pool: Pool, opt_out: OptOut, id: AccountId) -> Int {
 }
 
 pub spec fn due_balance(pool: Pool, opt_out: OptOut, id: AccountId) -> Int {
-  opening_balance(pool, id) + due_from_children(pool, opt_out, id) - due_payment(pool, opt_out, id)
+  target_of(pool, id) + due_excess(pool, opt_out, id) - due_payment(pool, opt_out, id)
 }

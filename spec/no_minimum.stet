@@ -1,5 +1,5 @@
-// What the rules give a pool if they have no minimum at all. These terms never read the minimum,
-// and share nothing with the terms that do, so that the two can be compared.
+// What the rules give a pool if they have no minimum at all. These terms never read the minimum, or
+// call one that does. Keep them apart from spec/due_sweeps.stet, since the two are compared.
 
 part of sweeps
 
@@ -23,8 +23,8 @@ pub spec fn plain_from(pool: Pool, opt_out: OptOut, id: AccountId, ids: [Account
 
   child = ids.last() else return 0
   from_others = plain_from(pool, opt_out, id, ids[..ids.size - 1])
-  is_child = pool.participants.has(child) and parent_in(pool, child) == id
-  if not is_child or due_bar(pool, opt_out, child) is not none { return from_others }
+  is_own_child = pool.participants.has(child) and parent_in(pool, child) == id
+  if not is_own_child or due_bar(pool, opt_out, child) is not none { return from_others }
 
   from_its_children = plain_from(pool, opt_out, child, pool.participants.keys())
   from_others + opening_balance(pool, child) + from_its_children - target_of(pool, child)

@@ -41,39 +41,11 @@ spec fn are_held_sweeps(pool: Pool, opt_out: OptOut, are_held: [Bool]) -> Bool {
   }
 }
 
-spec fn are_due_excesses(pool: Pool, opt_out: OptOut, excesses: [i128]) -> Bool {
+// The list has what `excess_of` gives for each account, including the header.
+spec fn are_excesses(pool: Pool, excesses: [i128], excess_of: fn(AccountId) -> Int) -> Bool {
   excesses.size == pool.participants.size + 1 and every at, excess in excesses {
-    excess == due_excess(pool, opt_out, account_at(pool, at))
-      and magnitude(excess) <= excess_limit()
+    excess == excess_of(account_at(pool, at)) and magnitude(excess) <= excess_limit()
   }
-}
-
-// What those of these accounts that are its children are due to pay it.
-spec fn paid_to(pool: Pool, opt_out: OptOut, id: AccountId, ids: [AccountId]) -> Int {
-  ids.sum(child => if parent_in(pool, child) == id { due_payment(pool, opt_out, child) } else { 0 })
-}
-
-// These are like `are_due_excesses` and `paid_to`, for one pass of the planner, which treats every
-// branch alike.
-spec fn are_excesses_if(pool: Pool, opt_out: OptOut, pass: Pass, excesses: [i128]) -> Bool {
-  excesses.size == pool.participants.size + 1 and every at, excess in excesses {
-    excess == excess_if(pool, opt_out, pass, account_at(pool, at))
-      and magnitude(excess) <= excess_limit()
-  }
-}
-
-spec fn paid_to_if(
-  pool: Pool,
-  opt_out: OptOut,
-  pass: Pass,
-  id: AccountId,
-  ids: [AccountId],
-) -> Int {
-  ids.sum(child => if parent_in(pool, child) == id {
-    payment_if(pool, opt_out, pass, child)
-  } else {
-    0
-  })
 }
 
 // This is more than all of a pool's excesses can add up to, and well within an i128.
@@ -83,7 +55,7 @@ spec fn is_worked_out(pool: Pool, sheet: Worksheet) -> Bool {
   are_links(pool, sheet.links)
     and are_due_bars(pool, sheet.opt_out, sheet.bars)
     and are_held_sweeps(pool, sheet.opt_out, sheet.are_held)
-    and are_due_excesses(pool, sheet.opt_out, sheet.excesses)
+    and are_excesses(pool, sheet.excesses, id => due_excess(pool, sheet.opt_out, id))
 }
 
 spec fn every_sweep_fits(sheet: Worksheet) -> Bool {
