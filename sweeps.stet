@@ -1,4 +1,6 @@
 // Turns a cash pool's end-of-day balances into sweep instructions.
+//
+// This file has every type and call that importers use. Its parts have the rest.
 
 pub module
 
@@ -9,7 +11,7 @@ must terminate
 import json { Json }
 import maps
 
-// The code that works out a plan.
+// The code that works out a plan. The first of these explains the words that all the parts use.
 part planner/worksheet, planner/bars, planner/names, planner/minimum, planner/plan
 
 // The terms that the claims are written in. They restate the rules, and call none of the code that
@@ -75,7 +77,7 @@ pub type Pool {
       and 2 <= place.level <= last_level()
   }
 
-  // A sweep that's barred stays barred: no method takes back a pair, or gives an account another
+  // A sweep that's blocked stays blocked: no method takes back a pair, or gives an account another
   // entity or parent. Each would lift a default without the opt-out.
   claim every method {
     (every pair in old @blocked_pairs { @blocked_pairs.has(pair) })
@@ -174,7 +176,7 @@ BlankInPair is Shown {
   }
 }
 
-// Bars sweeps between two legal entities, in both directions.
+// Rules out sweeps between two legal entities, in both directions.
 pub fn Pool.block(edit self, first: Entity, second: Entity) fails BlankInPair {
   claim fails == (is_blank_name(first) or is_blank_name(second))
   claim if fails problem {

@@ -6,9 +6,11 @@ part of sweeps
 type Pass = collect_none | collect_all
 
 // Every account's final excess, and the pass that each participant's was taken from.
-type Settlement { excesses: List<i128>, passes: List<Pass> }
+type Figures { excesses: List<i128>, passes: List<Pass> }
 
-fn Pool.settle(self, links: [Link], bars: [Reason?], opt_out: OptOut) -> Settlement {
+// Runs the passes that the pool needs, and takes each account's excess from the one that it
+// follows.
+fn Pool.run_passes(self, links: [Link], bars: [Reason?], opt_out: OptOut) -> Figures {
   proved require are_links(self, links), are_due_bars(self, opt_out, bars)
   claim are_excesses(self, result.excesses, id => due_excess(self, opt_out, id))
   claim are_due_passes(self, opt_out, result.passes)
@@ -18,7 +20,7 @@ fn Pool.settle(self, links: [Link], bars: [Reason?], opt_out: OptOut) -> Settlem
 
   // Only a short account starts any collecting, so most pools need just the one pass.
   if not are_short.has(true) {
-    return Settlement { excesses: uncollected, passes: List.filled(links.size, Pass.collect_none) }
+    return Figures { excesses: uncollected, passes: List.filled(links.size, Pass.collect_none) }
   }
 
   collected = @excesses(links, bars, opt_out, :collect_all)
@@ -29,7 +31,7 @@ fn Pool.settle(self, links: [Link], bars: [Reason?], opt_out: OptOut) -> Settlem
     uncollected[at]
   })
 
-  Settlement { excesses, passes }
+  Figures { excesses, passes }
 }
 
 // Whether each participant is short.

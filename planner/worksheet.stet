@@ -5,7 +5,8 @@
 //   shortfall is a negative excess.
 // - A *bar* is a reason to hold back a sweep whatever its amount. It's a blocked pair or a target
 //   below zero, unless the opt-out lifts that.
-// - A *small payment* is a sweep up to a parent that has no bar, but is below the minimum.
+// - A *small payment* is an account's sweep up to its parent, if it has no bar but is below the
+//   minimum.
 // - A *pass* works out every account's excess, either with all the small payments made or with
 //   none.
 // - A participant is *short* if it has a bar, so that nothing can fund it from above, and it would
@@ -35,20 +36,19 @@ fn Pool.worksheet(self, opt_out: OptOut) -> Worksheet {
 
   links = @links()
   bars = @bars(links, opt_out)
-  settlement = @settle(links, bars, opt_out)
-  are_held = @held_sweeps(bars, settlement, opt_out)
-  Worksheet { links, bars, are_held, excesses: settlement.excesses, opt_out: proof_only(opt_out) }
+  figures = @run_passes(links, bars, opt_out)
+  are_held = @held_sweeps(bars, figures, opt_out)
+  Worksheet { links, bars, are_held, excesses: figures.excesses, opt_out: proof_only(opt_out) }
 }
 
-fn Pool.held_sweeps(self, bars: [Reason?], settlement: Settlement, opt_out: OptOut) -> List<Bool> {
+fn Pool.held_sweeps(self, bars: [Reason?], figures: Figures, opt_out: OptOut) -> List<Bool> {
   proved require are_due_bars(self, opt_out, bars)
-  proved require are_excesses(self, settlement.excesses, id => due_excess(self, opt_out, id))
-  proved require are_due_passes(self, opt_out, settlement.passes)
+  proved require are_excesses(self, figures.excesses, id => due_excess(self, opt_out, id))
+  proved require are_due_passes(self, opt_out, figures.passes)
   claim are_held_sweeps(self, opt_out, result)
 
   List.filled_by(bars.size, at => {
-    bars[at] is not none
-      or @is_too_small(at, settlement.excesses[at], opt_out, settlement.passes[at])
+    bars[at] is not none or @is_too_small(at, figures.excesses[at], opt_out, figures.passes[at])
   })
 }
 
