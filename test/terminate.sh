@@ -13,7 +13,7 @@ release() {
 
 # This is README.md's first example, and the indented lines that it's said to print.
 awk '/^```$/ { exit } is_code; /^```stet$/ { is_code = 1 }' "$package/README.md" | release
-sed -n '/and it prints:$/,/^|/s/^    //p' "$package/README.md" > expected
+sed -n '/and it prints:$/,/^##/s/^    //p' "$package/README.md" > expected
 out/main > printed
 diff expected printed
 
