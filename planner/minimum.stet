@@ -64,7 +64,6 @@ fn Pool.choose_passes(
 
   var passes = List.filled(links.size, Pass.collect_none)
   for at, link in links {
-    invariant passes.size == links.size
     invariant every i in 0..at { passes[i] == due_pass(self, opt_out, account_at(self, i)) }
 
     // A parent comes before its children. The header comes last, and never collects.

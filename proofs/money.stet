@@ -80,8 +80,6 @@ proof fn due_balance_adds_up(pool: Pool, opt_out: OptOut, id: AccountId) {
   }
 
   paid_to_is_a_sum(pool, opt_out, pass, id, pool.participants.keys())
-  prove due_from_children(pool, opt_out, id)
-    == paid_to(pool, opt_out, pass, id, pool.participants.keys())
 }
 
 // Each account is in the pool just once.
@@ -120,8 +118,6 @@ proof fn inflow_is_due(pool: Pool, opt_out: OptOut, instructions: [Instruction],
     each => inflow(each, id),
     child => due_inflow(pool, opt_out, child, id),
   )
-
-  sum_at_one_id(pool, id, due_payment(pool, opt_out, id))
 }
 
 // What one account's sweep is due to bring into another, or into itself.

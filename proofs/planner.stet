@@ -29,9 +29,6 @@ proof fn children_come_later(pool: Pool, opt_out: OptOut, pass: Pass, at: Int) {
   spec id = account_at(pool, at)
   spec ids = pool.participants.keys()
   claim paid_to(pool, opt_out, pass, id, ids) == paid_to(pool, opt_out, pass, id, ids[at + 1..])
-
-  paid_to_is_a_sum(pool, opt_out, pass, id, ids)
-  paid_to_is_a_sum(pool, opt_out, pass, id, ids[at + 1..])
 }
 
 // Settling one more account adds its payment to what its parent gets, and to no other's.
@@ -43,10 +40,6 @@ proof fn one_more_settled(pool: Pool, opt_out: OptOut, pass: Pass, at: Int, id: 
   claim paid_to(pool, opt_out, pass, id, ids[at..])
     == paid_to(pool, opt_out, pass, id, ids[at + 1..])
       + if parent_in(pool, next) == id { payment_in(pool, opt_out, pass, next) } else { 0 }
-
-  prove ids[at..] == [next] + ids[at + 1..]
-  paid_to_is_a_sum(pool, opt_out, pass, id, ids[at..])
-  paid_to_is_a_sum(pool, opt_out, pass, id, ids[at + 1..])
 }
 
 proof fn one_more_paid(

@@ -117,10 +117,6 @@ proof fn same_dues(pool: Pool, other: Pool, opt_out: OptOut) {
   } by {
     same_collecting(pool, other, opt_out, id)
   }
-
-  prove every id: AccountId {
-    due_excess(pool, opt_out, id) == due_excess(other, opt_out, id)
-  }
 }
 
 proof fn same_collecting(pool: Pool, other: Pool, opt_out: OptOut, id: AccountId) {
