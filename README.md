@@ -250,7 +250,8 @@ Four scripts each fill and sweep a pool of a million accounts:
 | sweeps.stet | Every type and call that importers use, with its claims |
 | planner/ | The code that works out a plan. Start with worksheet.stet, which explains its words |
 | spec/ | The terms that the claims are written in |
-| proofs/ | The lemmas, and in found/, the proofs that Stet saved |
+| proofs/ | The lemmas that those claims rest on, the rules about the minimum, and in found/, the proofs that Stet saved |
+| laws/ | The proofs about spelling and about JSON, which proved.stet lists |
 | sweeps.tests and tests/ | The tests, which share tests/helpers.tests |
 | test/ and slow/ | The scripts, which share test/support/ |
 | demo/main.stet | The first example, which `stet run demo/main.stet` runs from this folder |

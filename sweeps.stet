@@ -20,8 +20,7 @@ part spec/promises, spec/due_plan, spec/due_sweeps, spec/accounts, spec/planner
 part spec/no_minimum
 
 // The lemmas. The public ones are rules that compare several calls.
-part proofs/planner, proofs/promises, proofs/money, proofs/minimum, proofs/spelling
-part proofs/saved_plans
+part proofs/planner, proofs/promises, proofs/money, proofs/minimum
 
 // An importer's ban only sees its own calls of `sweep_with_opt_out`. So nothing else that it can
 // call may lead to the planner, which lifts whatever it's told to, except `sweep`, which is proved

@@ -3,7 +3,7 @@
 part of sweeps
 
 // Whether a pass makes every small payment, or none. Each pass treats the whole pool alike.
-type Pass = collect_none | collect_all
+internal type Pass = collect_none | collect_all
 
 // Every account's final excess, and the pass that each participant's was taken from.
 type Figures { excesses: List<i128>, passes: List<Pass> }

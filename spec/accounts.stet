@@ -34,7 +34,7 @@ pub spec fn parent_in(pool: Pool, id: AccountId) -> AccountId {
   pool.nested.get(id)?.parent else pool.header.id
 }
 
-spec fn is_child(pool: Pool, child: AccountId, id: AccountId) -> Bool {
+internal spec fn is_child(pool: Pool, child: AccountId, id: AccountId) -> Bool {
   pool.participants.has(child) and parent_in(pool, child) == id
 }
 
@@ -43,7 +43,9 @@ pub spec fn level_of(pool: Pool, id: AccountId) -> Int {
 }
 
 // How many levels there's room for under an account.
-spec fn levels_below(pool: Pool, id: AccountId) -> Int { last_level() - level_of(pool, id) }
+internal spec fn levels_below(pool: Pool, id: AccountId) -> Int {
+  last_level() - level_of(pool, id)
+}
 
 // `above` is the account's parent, or its parent's parent, and so on up to the header.
 pub spec fn is_above(pool: Pool, above: AccountId, id: AccountId) -> Bool {

@@ -31,7 +31,7 @@ pub spec fn blocker_above(pool: Pool, id: AccountId, start: AccountId) -> Accoun
 }
 
 // What an account holds over its target in this pass, once its children's sweeps are paid.
-spec fn excess_in(pool: Pool, opt_out: OptOut, pass: Pass, id: AccountId) -> Int {
+internal spec fn excess_in(pool: Pool, opt_out: OptOut, pass: Pass, id: AccountId) -> Int {
   opaque
 
   decreases (levels_below(pool, id), 1, 0)
@@ -43,7 +43,13 @@ spec fn excess_in(pool: Pool, opt_out: OptOut, pass: Pass, id: AccountId) -> Int
 
 // What an account gets in this pass from those of `ids` that are its children, less what it pays
 // them.
-spec fn paid_to(pool: Pool, opt_out: OptOut, pass: Pass, id: AccountId, ids: [AccountId]) -> Int {
+internal spec fn paid_to(
+  pool: Pool,
+  opt_out: OptOut,
+  pass: Pass,
+  id: AccountId,
+  ids: [AccountId],
+) -> Int {
   decreases (levels_below(pool, id), 0, ids.size)
 
   last = ids.last() else return 0

@@ -1,6 +1,7 @@
 // A plan reads back from JSON just as it was.
 
-part of sweeps
+import json
+import ../sweeps { Plan }
 
 pub proof fn plan_reads_back_from_json(plan: Plan) {
   claim json.try_decode<Plan>(json.encode(plan)) == plan

@@ -3,7 +3,13 @@
 // Every sweep is proved to meet `can_be_swept`, `explains_refusal` and `follows_the_rules`. These
 // lemmas show that those leave just one answer, and the same one for each spelling.
 
-part of sweeps
+import ../sweeps { AccountId, Instruction, OptOut, Pass, Plan, Pool, Refusal }
+import ../sweeps { can_be_swept, explains_refusal, follows_the_rules, would_end_negative }
+import ../sweeps { are_due_instructions, are_in_paying_order, goes_before, is_due_instruction }
+import ../sweeps { blocker_above, due_bar, excess_in, is_collecting, paid_to }
+import ../sweeps { due_balance, due_excess, due_payment, due_reason }
+import ../sweeps { are_blocked, is_child, is_listed, is_same_entity, level_of, levels_below }
+import ../sweeps { opening_balance, parent_in, position_in, target_of }
 
 // The two pools differ at most in how they spell their entities.
 pub spec fn is_respelling(pool: Pool, other: Pool) -> Bool {
