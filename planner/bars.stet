@@ -35,6 +35,9 @@ fn Pool.blocks(self, links: [Link]) -> List<Reason?> {
   claim result.size == links.size
   claim every at, reason in result { reason == due_block(self, account_at(self, at)) }
 
+  // No two positions have the same account, so comparing positions compares accounts.
+  prove every i in 0..links.size + 1 { position_in(self, account_at(self, i)) == i }
+
   blocklist = Blocklist(self)
   var numbers = @participants.map((_, participant) => blocklist.number_of(participant.entity))
   numbers.push(blocklist.number_of(@header.entity))
@@ -57,6 +60,12 @@ fn Pool.nearest_block(self, at: Int, links: [Link], numbers: [Int?], blocklist: 
     some(above) =>
       0 <= above <= links.size and blocker_above(self, id, id) == account_at(self, above)
     none => blocker_above(self, id, id) is none
+  }
+
+  // Any account that it's blocked with has a position, so the list must name its own entity.
+  prove if blocker_above(self, id, id) is some(blocker) {
+    account_at(self, position_in(self, blocker)) == blocker
+      and blocklist.has(numbers[at], numbers[position_in(self, blocker)])
   }
 
   if numbers[at] is none { return none }

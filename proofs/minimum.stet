@@ -16,15 +16,23 @@ proof fn due_plan_makes_just_the_small_payments_that_help(pool: Pool, opt_out: O
     collected_payment_helps(pool, opt_out, each.from)
   }
 
-  // An account that has something to pay with no small payment made isn't idle.
   prove every id, held in plan.held_back {
     if held.reason == :below_minimum and held.instruction.from == id {
       not helps_short_sub_header(pool, opt_out, id)
     }
   } by {
-    collected_payment_helps(pool, opt_out, id)
-    small_payments_take_nothing_away(pool, opt_out, id, pool.participants.keys())
+    held_payment_would_not_help(pool, opt_out, id)
   }
+}
+
+// An account that has something to pay with no small payment made isn't idle.
+proof fn held_payment_would_not_help(pool: Pool, opt_out: OptOut, id: AccountId) {
+  claim if due_reason(pool, opt_out, id) == :below_minimum and due_excess(pool, opt_out, id) > 0 {
+    not helps_short_sub_header(pool, opt_out, id)
+  }
+
+  collected_payment_helps(pool, opt_out, id)
+  small_payments_take_nothing_away(pool, opt_out, id, pool.participants.keys())
 }
 
 proof fn collected_payment_helps(pool: Pool, opt_out: OptOut, id: AccountId) {
